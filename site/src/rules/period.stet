@@ -1,0 +1,25 @@
+// Which minutes are being counted.
+import ./clock { Hour }
+
+pub const shortest_span = 30
+
+// A stretch of the week, from `from` up to, but not including, `to`.
+pub data Span { from: Int, to: Int }
+  where 0 <= from and from <= to - shortest_span and to <= clock.week
+
+pub const whole_week = Span { from: 0, to: clock.week }
+
+pub fn Span.length(self) -> Int { @to - @from }
+
+pub fn Span.has(self, minute: Int) -> Bool { @from <= minute < @to }
+
+// The minutes of a span that fall in some hours of the day. With no hours, it's all of them.
+pub data Period { span: Span = whole_week, hours: List<Hour> = [] }
+
+pub fn Period.has(self, minute: Int) -> Bool {
+  claim result
+    == (@span.from <= minute < @span.to
+      and (@hours.is_empty() or any hour in @hours { hour * 60 <= minute % 1440 < hour * 60 + 60 }))
+
+  @span.has(minute) and (@hours.is_empty() or @hours.has(clock.hour_of(minute)))
+}
