@@ -1,0 +1,67 @@
+// The third rule: each minute over target counts once for each service, and is attributed to that
+// service's stalest system.
+import ./exposure { Reading, Track }
+import ./network { Service, System }
+import ./period { Period }
+
+// One minute that one service spent over its target. `is_alone` says that the service's other
+// systems were all within it.
+pub data Miss { service: Service, minute: Int, loss: Int, system: System, is_alone: Bool }
+
+pub data Blame { system: System, minutes: Int }
+
+// The minutes in which a service was over target, and `system` was its stalest.
+pub spec fn minutes_due_to(system: System, track: Track, period: Period) -> Int {
+  track.readings.count(
+    it => period.has(it.minute) and it.loss > track.service.target and it.stalest == system
+  )
+}
+
+pub fn misses_in(track: Track, period: Period) -> List<Miss> {
+  spec over = track.readings.filter(it => period.has(it.minute) and it.loss > track.service.target)
+  claim result == over.map(reading => miss_at(reading, track.service))
+  claim every system: System {
+    result.count(miss => miss.system == system) == minutes_due_to(system, track, period)
+  }
+
+  var misses = List<Miss>()
+  for reading in track.readings {
+    if track.misses(reading) and period.has(reading.minute) {
+      misses.push(miss_at(reading, track.service))
+    }
+  }
+
+  misses
+}
+
+fn miss_at(reading: Reading, service: Service) -> Miss {
+  Reading { minute, loss, stalest, late_systems } = reading
+  Miss { service, minute, loss, system: stalest, is_alone: late_systems == 1 }
+}
+
+// Returns each system that's behind a miss, with the most responsible first.
+pub fn rank(misses: [Miss]) -> List<Blame> {
+  claim result.sum(blame => blame.minutes) == misses.size
+  claim every blame in result {
+    blame.minutes == misses.count(miss => miss.system == blame.system)
+  }
+
+  claim every miss in misses { result.any(blame => blame.system == miss.system) }
+  claim every i in 1..result.size { result[i - 1].minutes >= result[i].minutes }
+
+  everyone =
+    System.all.map(system => Blame { system, minutes: misses.count(miss => miss.system == system) })
+  proof each_miss_has_one_system(misses)
+  prove everyone.sum(blame => blame.minutes) == misses.size
+  prove every miss in misses {
+    everyone[Int(miss.system)].system == miss.system and everyone[Int(miss.system)].minutes > 0
+  }
+
+  everyone.filter(blame => blame.minutes > 0).sorted_by(blame => -blame.minutes)
+}
+
+proof fn each_miss_has_one_system(misses: [Miss]) {
+  claim System.all.sum(system => misses.count(miss => miss.system == system)) == misses.size
+
+  if misses.size > 0 { each_miss_has_one_system(misses[..misses.size - 1]) }
+}

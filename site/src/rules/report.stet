@@ -1,0 +1,77 @@
+// What the dashboard shows for a filter, and the fourth rule: filtering a system out of view never
+// makes a service look safer.
+import ./blame { Blame, Miss, misses_in, rank }
+import ./exposure { Track }
+import ./network { Service, System }
+import ./period { Period }
+import ./scores { Score, score }
+
+// With no `service`, they're all included.
+pub data Filter { period: Period = Period {}, service: Service? = none, hidden: List<System> = [] }
+
+pub fn Filter.includes(self, service: Service) -> Bool { @service is none or @service == service }
+
+// Every service has a score, and the rest is about the services that the filter includes. A hidden
+// system's minutes leave the ranking for `out_of_view`, and nothing else changes.
+pub data Report { scores: List<Score>, misses: List<Miss>, ranking: List<Blame>, out_of_view: Int }
+
+spec fn minutes_due_to(system: System, track: Track, filter: Filter) -> Int {
+  if filter.includes(track.service) {
+    blame.minutes_due_to(system, track, filter.period)
+  } else {
+    0
+  }
+}
+
+pub fn report(tracks: [Track], filter: Filter) -> Report {
+  claim result.scores == tracks.map(track => score(track, filter.period))
+  claim result.misses.size
+    == result.scores.sum(it => if filter.includes(it.service) { it.missed } else { 0 })
+  claim result.ranking.sum(it => it.minutes) + result.out_of_view == result.misses.size
+  claim every it in result.ranking {
+    it.minutes == tracks.sum(track => minutes_due_to(it.system, track, filter))
+  }
+
+  claim every miss in result.misses {
+    result.ranking.any(it => it.system == miss.system) != filter.hidden.has(miss.system)
+  }
+
+  claim every i in 1..result.ranking.size {
+    result.ranking[i - 1].minutes >= result.ranking[i].minutes
+  }
+
+  misses = find_misses(tracks, filter)
+  Report {
+    scores: tracks.map(track => score(track, filter.period)),
+    misses,
+    ranking: rank(misses.filter(miss => not filter.hidden.has(miss.system))),
+    out_of_view: misses.count(miss => filter.hidden.has(miss.system)),
+  }
+}
+
+pub fn find_misses(tracks: [Track], filter: Filter) -> List<Miss> {
+  claim result.size == tracks.sum(track => if filter.includes(track.service) {
+    score(track, filter.period).missed
+  } else {
+    0
+  })
+
+  claim every system: System {
+    result.count(miss => miss.system == system)
+      == tracks.sum(track => minutes_due_to(system, track, filter))
+  }
+
+  var misses = List<Miss>()
+  for track in tracks {
+    if filter.includes(track.service) { misses.append(misses_in(track, filter.period)) }
+  }
+
+  misses
+}
+
+pub proof fn hiding_makes_nothing_safer(tracks: [Track], filter: Filter, hidden: List<System>) {
+  spec before = report(tracks, filter)
+  spec after = report(tracks, Filter { ..filter, hidden })
+  claim after.scores == before.scores
+  claim after.misses.size == before.misses.size
+}
