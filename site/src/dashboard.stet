@@ -1,0 +1,20 @@
+// The page's state: which week it shows and how that's filtered. Everything else follows from
+// those.
+import ./invented/replication
+import ./rules/clock
+import ./rules/exposure
+import ./rules/network { Service }
+import ./rules/period { Period, Span }
+import ./rules/report { Filter }
+
+// The page opens on a stormy Friday, where there's something to see.
+const first_week = 4
+const first_span = Span { from: 4 * clock.day, to: 5 * clock.day }
+
+pub var week_number = first_week
+pub var span = first_span
+
+pub live week = replication.invent_week(@week_number)
+pub live tracks = Service.all.map(service => exposure.measure(@week.log, service, clock.week))
+pub live filter = Filter { period: Period { span: @span } }
+pub live figures = report.report(@tracks, @filter)

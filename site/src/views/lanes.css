@@ -1,0 +1,22 @@
+.legend { display: flex; flex-wrap: wrap; gap: 2px 14px; margin-left: auto }
+
+.dashes {
+  display: inline-block;
+  width: 20px;
+  margin-right: 6px;
+  border-top: 1px dashed var(--foreground);
+  vertical-align: middle;
+}
+
+.heading { color: var(--muted-foreground); font-size: 12px }
+
+.missed {
+  padding: 0 7px;
+  border-radius: 99px;
+  background: var(--destructive-soft);
+  color: var(--destructive);
+  font-size: 12px;
+  font-weight: 600;
+}
+
+.missed.met { background: var(--success-soft); color: var(--success) }

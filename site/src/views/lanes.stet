@@ -1,0 +1,58 @@
+// A lane for each service, with its score and its sawtooth.
+import ../charts/sawtooth
+import ../dashboard
+import ../rules/clock
+import ../rules/exposure { Track }
+import ../rules/network { Link }
+import ./plot { Axis, Plot }
+
+pub view Lanes() {
+  <section class="panel" aria-label="Services">
+    <header>
+      <h2>"Potential loss by service"</h2>
+      <Legend/>
+    </header>
+    <div class="lane heading">
+      <span>"Service and time over target"</span>
+      <Axis span={dashboard.span}/>
+    </div>
+    for track in dashboard.tracks key track.service { <ServiceLane track={track}/> }
+  </section>
+}
+
+view Legend() {
+  <p class="legend hint">
+    <span><span class="dashes"></span>"Target"</span>
+    <span>"Over target, waiting on:"</span>
+    for link in Link.all {
+      <span><span class="swatch via-{link.name}"></span>{link.label}</span>
+    }
+  </p>
+}
+
+view ServiceLane(track: Track) {
+  live service = track.service
+  live shape = sawtooth.draw(track.readings, @service.target)
+  live score = dashboard.figures.scores[Int(@service)]
+  live peak =
+    track.readings[dashboard.span.from..dashboard.span.to].max_by(it => it.loss)?.loss else 0
+
+  <div class="lane service" id="lane-{@service.name}">
+    <div class="name">
+      <strong>{@service.label}</strong>
+      <span class="missed" class.met={@score.missed == 0}>
+        if @score.missed == 0 { "met" } else { "{@score.missed.with_commas()} min" }
+      </span>
+      <small>
+        "Target {clock.duration(@service.target)}"
+        if @score.worst is some(worst) { " · peak {clock.duration(worst.loss)}" }
+      </small>
+    </div>
+    <Plot
+      label="Potential loss for {@service.label}"
+      shape={@shape}
+      target={@service.target}
+      peak={@peak}
+    />
+  </div>
+}

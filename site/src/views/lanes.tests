@@ -1,0 +1,49 @@
+import test_tabs { css, open_tab }
+import ../oracle { friday, saturday }
+import ../rules/network { Service }
+
+with test_tabs
+
+test "each lane gives its service's minutes over target, and its peak" {
+  tab = open_tab("/")
+  losses = oracle.losses(4, friday, saturday)
+  for service in Service.all {
+    own = losses.filter(it => it.service == service).map(it => it.loss)
+    missed = own.count(loss => loss > service.target)
+    expect tab.texts(css("#lane-{service.name} .missed"))
+      == [if missed == 0 { "met" } else { "{missed} min" }]
+    expect tab.texts(css("#lane-{service.name} .name small"))
+      == ["Target {clock.duration(service.target)} · peak {clock.duration(own.max() else 0)}"]
+  }
+}
+
+// Each shape in the path looks like "M10 0V-21L15 -25V0Z", which covers minutes 10 to 14.
+fn minutes_filled(path: Str) -> List<Int> {
+  var minutes = List<Int>()
+  for shape in path.split('M') {
+    (left, some(right)) = shape.cut('L') else continue
+    from = left.cut(' ').0.to_int() else panic("a shape begins with a minute")
+    to = right.cut(' ').0.to_int() else panic("a slope ends at a minute")
+    for minute in from..to { minutes.push(minute) }
+  }
+
+  minutes
+}
+
+test "a lane colors exactly the missed minutes, and has room for its peak" {
+  tab = open_tab("/")
+  misses = oracle.misses(4, friday, saturday).filter(it => it.service == :laboratory)
+  for link in [Link.microwave, Link.trunk, Link.vpn] {
+    path = tab.attribute(css("#lane-laboratory .excess.via-{link.name}"), "d") else ""
+    expect minutes_filled(path).filter(minute => friday <= minute < saturday)
+      == misses.filter(it => it.system.link == link).map(it => it.minute)
+  }
+
+  box = (tab.attribute(css("#lane-laboratory .plot svg"), "viewBox") else "").words()
+    .list()
+    .filter_map(word => word.to_float())
+  expect (box[0], box[2]) == (F64(friday), 1440.0)
+  expect -box[1] == box[3]
+    and box[3] > F64(misses.map(it => it.loss).max() else panic("it missed its target"))
+  expect tab.attribute(css("#lane-laboratory .target"), "y1") == "-60"
+}

@@ -1,0 +1,20 @@
+.plot { position: relative; min-height: var(--plot-height, 56px) }
+svg { position: absolute; inset: 0; width: 100%; height: 100% }
+path, line { vector-effect: non-scaling-stroke; stroke-linejoin: round }
+
+.outline { fill: var(--calm-fill); stroke: var(--calm-line); stroke-width: 0.8 }
+.excess { fill: var(--link); fill-opacity: 0.82; stroke: var(--link) }
+.target { stroke: var(--foreground); stroke-opacity: 0.6; stroke-dasharray: 4 4 }
+.grid { stroke: var(--border) }
+
+.axis {
+  position: relative;
+  height: 18px;
+  overflow: hidden;
+  color: var(--muted-foreground);
+  font-size: 11px;
+  line-height: 18px;
+}
+
+.axis span { position: absolute; padding-left: 4px; border-left: 1px solid var(--border) }
+.axis .midnight { color: var(--foreground); font-weight: 600 }
