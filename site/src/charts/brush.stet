@@ -1,0 +1,54 @@
+// How a pointer or a button turns into a span. However far either goes, it stays within the week.
+import ../rules/clock
+import ../rules/period { Span, shortest_span, whole_week }
+
+// A drag either stretches a span from a fixed minute, or slides one that was grabbed at a minute.
+pub type Grip = stretch(anchor: Int) | slide(span: Span, grabbed: Int)
+
+// Returns the span of this length that begins as near to `from` as it can.
+pub fn fit(from: Int, length: Int) -> Span {
+  claim result.length() == length.clamp(shortest_span, clock.week)
+  claim if 0 <= from <= clock.week - result.length() { result.from == from }
+
+  kept = length.clamp(shortest_span, clock.week)
+  start = from.clamp(0, clock.week - kept)
+  Span { from: start, to: start + kept }
+}
+
+pub fn shifted(span: Span, minutes: Int) -> Span {
+  claim result.length() == span.length()
+
+  fit(span.from + minutes, span.length())
+}
+
+pub fn centered(minute: Int, length: Int) -> Span {
+  kept = max(length, shortest_span)
+  fit(minute - kept / 2, kept)
+}
+
+pub fn day_of(minute: Int) -> Span { fit(minute.floor_div(clock.day) * clock.day, clock.day) }
+
+// Returns whole hours that show something with its lead-up and its recovery.
+pub fn around(from: Int, to: Int) -> Span {
+  start = (from.floor_div(clock.hour) - 1) * clock.hour
+  fit(start, (to.ceil_div(clock.hour) + 1) * clock.hour - start)
+}
+
+// What a press on the week's chart takes hold of. `reach` is how near to an edge it has to be.
+pub fn grip_at(span: Span, minute: Int, reach: Int) -> Grip {
+  // The edges of a narrow brush mostly reach outward, so that its middle can still be grabbed.
+  inward = min(reach, span.length() / 4)
+  if span.from - reach <= minute <= span.from + inward { return :stretch(span.to) }
+  if span.to - inward <= minute <= span.to + reach { return :stretch(span.from) }
+  if span.has(minute) and span != whole_week { :slide(span, minute) } else { :stretch(minute) }
+}
+
+pub fn Grip.dragged_to(self, minute: Int) -> Span {
+  match self {
+    :slide(span, grabbed) => shifted(span, minute - grabbed)
+    :stretch(anchor) => {
+      length = max((minute.clamp(0, clock.week) - anchor).abs(), shortest_span)
+      fit(if minute < anchor { anchor - length } else { anchor }, length)
+    }
+  }
+}
