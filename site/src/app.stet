@@ -1,8 +1,11 @@
 import icons { Icon }
+import widgets/tooltips
+import ./dragging
 import ./views/lanes { Lanes }
+import ./views/overview { Overview }
 
 view Page() {
-  <main>
+  <main on.keydown.escape={dragging.cancel()}>
     <header>
       <span class="logo"><Icon name={icons.database_backup}/></span>
       <hgroup>
@@ -12,6 +15,8 @@ view Page() {
         </p>
       </hgroup>
     </header>
+    <Overview/>
     <Lanes/>
+    <tooltips.Tooltips/>
   </main>
 }

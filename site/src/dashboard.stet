@@ -1,5 +1,6 @@
 // The page's state: which week it shows and how that's filtered. Everything else follows from
 // those.
+import ./charts/sawtooth
 import ./invented/replication
 import ./rules/clock
 import ./rules/exposure
@@ -16,5 +17,8 @@ pub var span = first_span
 
 pub live week = replication.invent_week(@week_number)
 pub live tracks = Service.all.map(service => exposure.measure(@week.log, service, clock.week))
+pub live shapes = @tracks.map(track => sawtooth.draw(track.readings, track.service.target))
 pub live filter = Filter { period: Period { span: @span } }
 pub live figures = report.report(@tracks, @filter)
+
+pub fn show_span(chosen: Span) { @span = chosen }

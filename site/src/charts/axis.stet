@@ -11,6 +11,12 @@ pub fn percent(span: Span, minute: Int) -> F64 {
   F64(minute - span.from) * 100.0 / F64(span.length())
 }
 
+// Returns the multiple of `step` that's nearest to a fraction of the way across a span.
+pub fn minute_at(span: Span, fraction: F64, step: Int = 1) -> Int {
+  count = span.length() / step
+  span.from + (fraction * F64(count)).round().to_int_clamped(0, count) * step
+}
+
 pub fn ticks(span: Span) -> List<Tick> {
   step = steps.first_where(size => span.length() <= size * most_ticks) else clock.day
   var found = List<Tick>()
@@ -23,6 +29,7 @@ pub fn ticks(span: Span) -> List<Tick> {
   found
 }
 
+expect [-1.0, 0.25, 9.0].map(it => minute_at(Span { from: 100, to: 300 }, it)) == [100, 150, 300]
 expect percent(Span { from: 100, to: 300 }, 150) == 25.0
 expect ticks(whole_week).map(tick => tick.label).join(" ") == "Mon Tue Wed Thu Fri Sat Sun"
 

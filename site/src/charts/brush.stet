@@ -2,8 +2,8 @@
 import ../rules/clock
 import ../rules/period { Span, shortest_span, whole_week }
 
-// A drag either stretches a span from a fixed minute, or slides one that was grabbed at a minute.
-pub type Grip = stretch(anchor: Int) | slide(span: Span, grabbed: Int)
+// A drag draws a new span, stretches one from its other edge, or slides one along.
+pub type Grip = draw(anchor: Int) | stretch(anchor: Int) | slide(span: Span, grabbed: Int)
 
 // Returns the span of this length that begins as near to `from` as it can.
 pub fn fit(from: Int, length: Int) -> Span {
@@ -40,13 +40,13 @@ pub fn grip_at(span: Span, minute: Int, reach: Int) -> Grip {
   inward = min(reach, span.length() / 4)
   if span.from - reach <= minute <= span.from + inward { return :stretch(span.to) }
   if span.to - inward <= minute <= span.to + reach { return :stretch(span.from) }
-  if span.has(minute) and span != whole_week { :slide(span, minute) } else { :stretch(minute) }
+  if span.has(minute) and span != whole_week { :slide(span, minute) } else { :draw(minute) }
 }
 
 pub fn Grip.dragged_to(self, minute: Int) -> Span {
   match self {
     :slide(span, grabbed) => shifted(span, minute - grabbed)
-    :stretch(anchor) => {
+    :draw(anchor) | :stretch(anchor) => {
       length = max((minute.clamp(0, clock.week) - anchor).abs(), shortest_span)
       fit(if minute < anchor { anchor - length } else { anchor }, length)
     }

@@ -1,5 +1,6 @@
 // The second rule: a service can recover only to the oldest of its systems' newest copies.
 import ./network { Service, System }
+import ./period { Span }
 import ./transfers { Transfer, is_safe, restore_points }
 
 // Had the main site failed at `minute`, the service would have lost its last `loss` minutes of
@@ -14,6 +15,10 @@ pub type Track { pub readonly service: Service, pub readonly readings: List<Read
 
 // A loss that's exactly on target still meets it.
 pub fn Track.misses(self, reading: Reading) -> Bool { reading.loss > @service.target }
+
+pub fn Track.peak(self, span: Span) -> Int {
+  @readings[span.from..span.to].max_by(it => it.loss)?.loss else panic("a span is never empty")
+}
 
 // Every system can be restored to the reading's point, and its stalest can't go a minute further.
 pub spec fn is_true(reading: Reading, service: Service, log: [Transfer]) -> Bool {

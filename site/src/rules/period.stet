@@ -13,6 +13,8 @@ pub fn Span.length(self) -> Int { @to - @from }
 
 pub fn Span.has(self, minute: Int) -> Bool { @from <= minute < @to }
 
+pub fn Span.label(self) -> Text { clock.stretch(@from, @to) }
+
 // The minutes of a span that fall in some hours of the day. With no hours, it's all of them.
 pub data Period { span: Span = whole_week, hours: List<Hour> = [] }
 

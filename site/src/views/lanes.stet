@@ -1,5 +1,4 @@
 // A lane for each service, with its score and its sawtooth.
-import ../charts/sawtooth
 import ../dashboard
 import ../rules/clock
 import ../rules/exposure { Track }
@@ -32,10 +31,7 @@ view Legend() {
 
 view ServiceLane(track: Track) {
   live service = track.service
-  live shape = sawtooth.draw(track.readings, @service.target)
   live score = dashboard.figures.scores[Int(@service)]
-  live peak =
-    track.readings[dashboard.span.from..dashboard.span.to].max_by(it => it.loss)?.loss else 0
 
   <div class="lane service" id="lane-{@service.name}">
     <div class="name">
@@ -50,9 +46,9 @@ view ServiceLane(track: Track) {
     </div>
     <Plot
       label="Potential loss for {@service.label}"
-      shape={@shape}
+      shape={dashboard.shapes[Int(@service)]}
       target={@service.target}
-      peak={@peak}
+      peak={track.peak(dashboard.span)}
     />
   </div>
 }

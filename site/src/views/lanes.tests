@@ -1,4 +1,5 @@
 import test_tabs { css, open_tab }
+import ../gestures { lane_chart, start_drag, text }
 import ../oracle { friday, saturday }
 import ../rules/network { Service }
 
@@ -46,4 +47,12 @@ test "a lane colors exactly the missed minutes, and has room for its peak" {
   expect -box[1] == box[3]
     and box[3] > F64(misses.map(it => it.loss).max() else panic("it missed its target"))
   expect tab.attribute(css("#lane-laboratory .target"), "y1") == "-60"
+}
+
+test "dragging across a lane zooms to that stretch on release" {
+  tab = open_tab("/")
+  start_drag(tab, lane_chart("surgery"), friday + 900, friday + 720)
+  expect text(tab, "#span") == "Fri 00:00 to 24:00" and tab.count(css(".marquee")) == 7
+  tab.pointer_up()
+  expect text(tab, "#span") == "Fri 12:00 to 15:00" and tab.count(css(".marquee")) == 0
 }

@@ -1,4 +1,11 @@
-.plot { position: relative; min-height: var(--plot-height, 56px) }
+.plot {
+  position: relative;
+  min-height: var(--plot-height, 58px);
+  cursor: crosshair;
+  touch-action: pan-y;
+  user-select: none;
+}
+
 svg { position: absolute; inset: 0; width: 100%; height: 100% }
 path, line { vector-effect: non-scaling-stroke; stroke-linejoin: round }
 
@@ -6,6 +13,13 @@ path, line { vector-effect: non-scaling-stroke; stroke-linejoin: round }
 .excess { fill: var(--link); fill-opacity: 0.82; stroke: var(--link) }
 .target { stroke: var(--foreground); stroke-opacity: 0.6; stroke-dasharray: 4 4 }
 .grid { stroke: var(--border) }
+
+.band { position: absolute; top: 0; bottom: 0; pointer-events: none }
+
+.marquee {
+  border-inline: 1px solid var(--primary-text);
+  background: color-mix(in srgb, var(--primary-text) 16%, transparent);
+}
 
 .axis {
   position: relative;

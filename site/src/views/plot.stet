@@ -2,6 +2,7 @@
 import ../charts/axis
 import ../charts/sawtooth { Sawtooth }
 import ../dashboard
+import ../dragging
 import ../rules/period { Span }
 
 // `peak` is the largest loss that has to fit.
@@ -9,7 +10,13 @@ pub view Plot(label: Str, shape: Sawtooth, target: Int, peak: Int) {
   live span = dashboard.span
   live top = max(F64(peak) * 1.08, F64(target) * 1.4)
 
-  <div class="plot">
+  <div
+    class="plot"
+    on.pointerdown={dragging.press(:lane, event)}
+    on.pointermove={dragging.move(event)}
+    on.pointerup={dragging.release(event)}
+    on.pointercancel={dragging.cancel()}
+  >
     <svg
       role="img"
       aria-label={label}
@@ -19,17 +26,34 @@ pub view Plot(label: Str, shape: Sawtooth, target: Int, peak: Int) {
       for tick in axis.ticks(@span) {
         <line class="grid" x1={tick.minute} x2={tick.minute} y1="0" y2={-@top}/>
       }
-      <Teeth shape={shape}/>
-      <line class="target" x1={@span.from} x2={@span.to} y1={-target} y2={-target}/>
+      <Outline shape={shape}/>
+      <Excesses shape={shape}/>
+      <TargetLine span={@span} height={target}/>
     </svg>
+    if dragging.marquee is some(marquee) {
+      <Band class="marquee" span={@span} from={marquee.from} to={marquee.to}/>
+    }
   </div>
 }
 
-pub view Teeth(shape: Sawtooth) {
-  <path class="outline" d={shape.outline}/>
+pub view Outline(shape: Sawtooth) { <path class="outline" d={shape.outline}/> }
+
+pub view Excesses(shape: Sawtooth) {
   for excess in shape.excesses {
     <path class="excess via-{excess.link.name}" d={excess.path}/>
   }
+}
+
+pub view TargetLine(span: Span, height: Int) {
+  <line class="target" x1={span.from} x2={span.to} y1={-height} y2={-height}/>
+}
+
+// A box over some minutes of a chart that shows `span`.
+pub view Band(span: Span, from: Int, to: Int, ...div) {
+  live left = axis.percent(span, max(from, span.from))
+  live right = axis.percent(span, min(to, span.to))
+
+  <div class="band" style.left="{@left}%" style.width="{@right - @left}%" ...></div>
 }
 
 pub view Axis(span: Span) {
