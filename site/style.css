@@ -72,3 +72,11 @@ html, body { background: var(--page); font-variant-numeric: tabular-nums }
 }
 
 .lane small { grid-column: 1 / -1; color: var(--muted-foreground); font-size: 12px }
+
+/* Minutes that are out of view keep their room in every bar, and are hatched. */
+.hatched {
+  background: repeating-linear-gradient(135deg, var(--muted-foreground) 0 1px, var(--secondary) 1px 4px);
+}
+
+.panel .compact { --row-background: var(--panel); border: 0; border-radius: 0; font-size: 13px }
+.panel .compact :is(td, th) { height: 33px; padding-block: 0; padding-inline: 6px }

@@ -1,13 +1,15 @@
 main {
   display: grid;
-  grid-template-columns: minmax(0, 1fr);
+  grid-template-columns: minmax(0, 1fr) 400px;
   gap: 12px;
-  max-width: 1500px;
+  max-width: 1680px;
   margin: 0 auto;
   padding: 14px clamp(8px, 2vw, 24px) 32px;
 }
 
-header { display: flex; flex-wrap: wrap; align-items: center; gap: 8px 12px }
+.charts, .breakdowns { display: flex; flex-direction: column; gap: 12px }
+
+header { grid-column: 1 / -1; display: flex; flex-wrap: wrap; align-items: center; gap: 8px 12px }
 hgroup { flex: 1 1 240px }
 h1 { margin: 0; font-size: 20px; letter-spacing: -0.02em }
 

@@ -3,6 +3,7 @@ import widgets/tooltips
 import ./dragging
 import ./views/lanes { Lanes }
 import ./views/overview { Overview }
+import ./views/ranking { Ranking }
 
 view Page() {
   <main on.keydown.escape={dragging.cancel()}>
@@ -15,8 +16,8 @@ view Page() {
         </p>
       </hgroup>
     </header>
-    <Overview/>
-    <Lanes/>
+    <div class="charts"><Overview/><Lanes/></div>
+    <div class="breakdowns"><Ranking/></div>
     <tooltips.Tooltips/>
   </main>
 }

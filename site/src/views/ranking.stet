@@ -1,0 +1,97 @@
+// The systems that are responsible for missed targets, and those that have been put out of view.
+import fields
+import icons { Icon }
+import text_search
+import extra/data_table
+import widgets/combobox { MultiSelect, Option }
+import ../dashboard
+import ../rules/blame { Blame }
+import ../rules/network { System }
+
+data Standing { system: System, name: Text, minutes: Int, alone: Int }
+Standing is fields.Fields
+
+const columns = [
+  data_table.column("name", "System"),
+  data_table.column("minutes", "Minutes"),
+  data_table.column("alone", "Alone"),
+  data_table.actions_column("Hide", width: 48),
+]
+
+fn standing(of: Blame) -> Standing {
+  alone = dashboard.figures.misses.count(miss => miss.system == of.system and miss.is_alone)
+  Standing { system: of.system, name: of.system.label, minutes: of.minutes, alone }
+}
+
+pub view Ranking() {
+  live rows = dashboard.figures.ranking.map(it => standing(it))
+  live table = data_table.table(@rows, row => row.name, columns, default_sort: "-minutes")
+  live most = @rows.first()?.minutes else 1
+  live why_empty = if dashboard.figures.misses.is_empty() {
+    "No target was missed in this selection."
+  } else {
+    "Every system that's responsible is out of view."
+  }
+
+  <section class="panel" id="ranking" aria-label="Systems responsible">
+    <header><h2>"Systems responsible"</h2></header>
+    <data_table.Table
+      table={@table}
+      label="Ranking of systems"
+      empty={@why_empty}
+      cards={false}
+      class="ranks compact"
+    >
+      view cell(row, field) {
+        match field {
+          "name" => <NameAndBar row={row} most={@most}/>
+          "actions" => <HideButton system={row.system}/>
+          else => "{@table.cell_text(row, field)}"
+        }
+      }
+    </data_table.Table>
+    <p class="hint">"Alone: the minutes that fixing only that system would win back."</p>
+    <OutOfView/>
+  </section>
+}
+
+view NameAndBar(row: Standing, most: Int) {
+  {row.name}
+  <span class="bar via-{row.system.link.name}" style.width="{row.minutes * 100 / most}%"></span>
+}
+
+view HideButton(system: System) {
+  <button
+    class="ghost icon small"
+    aria-label="Hide {system.label}"
+    data-tip="Put out of view"
+    on.click={dashboard.set_in_view([system], false)}
+  >
+    <Icon name={icons.eye_off}/>
+  </button>
+}
+
+fn option(system: System) -> Option { Option { value: system.name, label: system.label } }
+
+view OutOfView() {
+  var search = ""
+  live matches = System.all.filter(system => text_search.contains(system.label, @search))
+
+  <div class="out-of-view">
+    if not dashboard.hidden.is_empty() {
+      <p id="out-of-view" role="status">
+        <span class="swatch hatched"></span>
+        <strong>"{dashboard.figures.out_of_view.with_commas()} min out of view."</strong>
+        " They still count."
+      </p>
+    }
+    <MultiSelect
+      aria-label="Systems out of view"
+      placeholder="Put a system out of view…"
+      chosen={dashboard.hidden.map(option)}
+      options={@matches.map(option)}
+      on.search={@search = value}
+      on.change={dashboard.hide_only(value.filter_map(it => System.from_name(it.value)))}
+    />
+  </div>
+}

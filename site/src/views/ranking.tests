@@ -1,0 +1,47 @@
+import test_tabs { BrowserTab, css, open_tab, role }
+import ../gestures { text }
+import ../oracle { friday, saturday }
+
+with test_tabs
+
+fn shown(tab: BrowserTab) -> List<Text> {
+  names = tab.texts(css("#ranking td:nth-child(1)"))
+  minutes = tab.texts(css("#ranking td:nth-child(2)"))
+  List.filled_by(minutes.size, row => "{names[row]} {minutes[row]}")
+}
+
+fn expected(from: Int, to: Int) -> List<Text> {
+  misses = oracle.misses(4, from, to)
+  counts = System.all.map(system => (system, misses.count(it => it.system == system)))
+  counts.filter(it => it.1 > 0).sorted_by(it => -it.1).map(it => "{it.0.label} {it.1}")
+}
+
+test "the ranking follows the span" {
+  tab = open_tab("/")
+  expect shown(tab) == expected(friday, saturday)
+  tab.click("Storm")
+  expect shown(tab) == expected(friday + 11 * 60, friday + 18 * 60)
+}
+
+test "hiding a system changes no lane and no other system's minutes" {
+  tab = open_tab("/")
+  filled = css("#lane-emergency .excess.via-microwave")
+  (lanes, path, before) = (text(tab, ".service .name"), tab.attribute(filled, "d"), shown(tab))
+  minutes = oracle.misses(4, friday, saturday).count(it => it.system == :triage)
+
+  tab.click("Hide Triage board")
+  expect shown(tab) == before.filter(row => row != "Triage board {minutes}")
+  expect text(tab, "#out-of-view") == "{minutes} min out of view. They still count."
+  expect text(tab, ".service .name") == lanes and tab.attribute(filled, "d") == path
+
+  tab.click("Remove: Triage board")
+  expect shown(tab) == before and tab.count(css("#out-of-view")) == 0
+}
+
+test "a system can be hidden by typing its name" {
+  tab = open_tab("/")
+  expect tab.is_visible("Hide Lab results")
+  tab.type("Systems out of view", "lab")
+  tab.click(role(:option, "Lab results"))
+  expect not tab.is_visible("Hide Lab results")
+}
