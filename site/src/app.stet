@@ -1,6 +1,7 @@
 import icons { Icon }
 import widgets/tooltips
 import ./dragging
+import ./views/bars { Hours, Links }
 import ./views/lanes { Lanes }
 import ./views/overview { Overview }
 import ./views/ranking { Ranking }
@@ -17,7 +18,7 @@ view Page() {
       </hgroup>
     </header>
     <div class="charts"><Overview/><Lanes/></div>
-    <div class="breakdowns"><Ranking/></div>
+    <div class="breakdowns"><Ranking/><Links/><Hours/></div>
     <tooltips.Tooltips/>
   </main>
 }

@@ -2,7 +2,7 @@
 // those.
 import ./charts/sawtooth
 import ./invented/replication
-import ./rules/clock
+import ./rules/clock { Hour }
 import ./rules/exposure
 import ./rules/network { Service, System }
 import ./rules/period { Period, Span }
@@ -14,15 +14,26 @@ const first_span = Span { from: 4 * clock.day, to: 5 * clock.day }
 
 pub var week_number = first_week
 pub var span = first_span
+pub var hours: List<Hour> = []
 pub var hidden: List<System> = []
 
 pub live week = replication.invent_week(@week_number)
 pub live tracks = Service.all.map(service => exposure.measure(@week.log, service, clock.week))
 pub live shapes = @tracks.map(track => sawtooth.draw(track.readings, track.service.target))
-pub live filter = Filter { period: Period { span: @span }, hidden: @hidden }
+pub live filter = Filter { period: Period { span: @span, hours: @hours }, hidden: @hidden }
 pub live figures = report.report(@tracks, @filter)
 
+// The chart of hours ignores its own filter, so that there's still something to choose from.
+pub live misses_at_any_hour =
+  report.find_misses(@tracks, Filter { ..@filter, period: Period { span: @span } })
+
 pub fn show_span(chosen: Span) { @span = chosen }
+
+pub fn count_hours(chosen: List<Hour>) { @hours = chosen }
+
+pub fn toggle_hour(hour: Hour) {
+  if @hours.has(hour) { @hours.retain(other => other != hour) } else { @hours.push(hour) }
+}
 
 pub fn hide_only(systems: List<System>) { @hidden = systems }
 

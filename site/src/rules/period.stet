@@ -25,3 +25,18 @@ pub fn Period.has(self, minute: Int) -> Bool {
 
   @span.has(minute) and (@hours.is_empty() or @hours.has(clock.hour_of(minute)))
 }
+
+// Returns where each stretch of the span that isn't counted begins and ends.
+pub fn Period.gaps(self) -> List<(Int, Int)> {
+  var gaps = List<(Int, Int)>()
+  for hour in @span.from / clock.hour..@span.to.ceil_div(clock.hour) {
+    (from, to) = (max(hour * clock.hour, @span.from), min((hour + 1) * clock.hour, @span.to))
+    if @has(from) { continue }
+    if gaps.last()?.1 == from { gaps[gaps.size - 1].1 = to } else { gaps.push((from, to)) }
+  }
+
+  gaps
+}
+
+expect Period {}.gaps().is_empty()
+expect Period { span: Span { from: 30, to: 250 }, hours: [2] }.gaps() == [(30, 120), (180, 250)]

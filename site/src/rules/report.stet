@@ -15,6 +15,8 @@ pub fn Filter.includes(self, service: Service) -> Bool { @service is none or @se
 // system's minutes leave the ranking for `out_of_view`, and nothing else changes.
 pub data Report { scores: List<Score>, misses: List<Miss>, ranking: List<Blame>, out_of_view: Int }
 
+pub fn Report.counts_nothing(self) -> Bool { @scores.all(it => it.counted == 0) }
+
 spec fn minutes_due_to(system: System, track: Track, filter: Filter) -> Int {
   if filter.includes(track.service) {
     blame.minutes_due_to(system, track, filter.period)

@@ -9,14 +9,4 @@
 }
 
 .heading { color: var(--muted-foreground); font-size: 12px }
-
-.missed {
-  padding: 0 7px;
-  border-radius: 99px;
-  background: var(--destructive-soft);
-  color: var(--destructive);
-  font-size: 12px;
-  font-weight: 600;
-}
-
-.missed.met { background: var(--success-soft); color: var(--success) }
+.missed { font-weight: 600 }

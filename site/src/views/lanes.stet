@@ -3,6 +3,7 @@ import ../dashboard
 import ../rules/clock
 import ../rules/exposure { Track }
 import ../rules/network { Link }
+import ../rules/scores { Score }
 import ./plot { Axis, Plot }
 
 pub view Lanes() {
@@ -36,9 +37,7 @@ view ServiceLane(track: Track) {
   <div class="lane service" id="lane-{@service.name}">
     <div class="name">
       <strong>{@service.label}</strong>
-      <span class="missed" class.met={@score.missed == 0}>
-        if @score.missed == 0 { "met" } else { "{@score.missed.with_commas()} min" }
-      </span>
+      <Verdict score={@score}/>
       <small>
         "Target {clock.duration(@service.target)}"
         if @score.worst is some(worst) { " · peak {clock.duration(worst.loss)}" }
@@ -51,4 +50,14 @@ view ServiceLane(track: Track) {
       peak={track.peak(dashboard.span)}
     />
   </div>
+}
+
+view Verdict(score: Score) {
+  if score.counted == 0 {
+    <span class="missed badge">"not counted"</span>
+  } else if score.missed == 0 {
+    <span class="missed badge success">"met"</span>
+  } else {
+    <span class="missed badge danger">"{score.missed.with_commas()} min"</span>
+  }
 }

@@ -16,6 +16,8 @@ path, line { vector-effect: non-scaling-stroke; stroke-linejoin: round }
 
 .band { position: absolute; top: 0; bottom: 0; pointer-events: none }
 
+.skipped { background: color-mix(in srgb, var(--page) 72%, transparent) }
+
 .marquee {
   border-inline: 1px solid var(--primary-text);
   background: color-mix(in srgb, var(--primary-text) 16%, transparent);

@@ -30,6 +30,9 @@ pub view Plot(label: Str, shape: Sawtooth, target: Int, peak: Int) {
       <Excesses shape={shape}/>
       <TargetLine span={@span} height={target}/>
     </svg>
+    for gap in dashboard.filter.period.gaps() key gap.1 {
+      <Band class="skipped" span={@span} from={gap.0} to={gap.1}/>
+    }
     if dragging.marquee is some(marquee) {
       <Band class="marquee" span={@span} from={marquee.from} to={marquee.to}/>
     }

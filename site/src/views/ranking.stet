@@ -27,7 +27,9 @@ pub view Ranking() {
   live rows = dashboard.figures.ranking.map(it => standing(it))
   live table = data_table.table(@rows, row => row.name, columns, default_sort: "-minutes")
   live most = @rows.first()?.minutes else 1
-  live why_empty = if dashboard.figures.misses.is_empty() {
+  live why_empty = if dashboard.figures.counts_nothing() {
+    "None of the chosen hours is in this span."
+  } else if dashboard.figures.misses.is_empty() {
     "No target was missed in this selection."
   } else {
     "Every system that's responsible is out of view."

@@ -1,0 +1,32 @@
+// Missed minutes by link and by hour of the day. Hiding a system never shortens a bar.
+import ./blame { Miss }
+import ./clock { Hour }
+import ./network { Link, System }
+
+// `in_view` has a count for each link.
+pub data Bar { in_view: List<Int>, out_of_view: Int }
+
+pub fn Bar.total(self) -> Int { @in_view.sum() + @out_of_view }
+
+pub fn for_link(link: Link, misses: [Miss], hidden: [System]) -> Bar {
+  claim result.total() == misses.count(miss => miss.system.link == link)
+
+  bar(misses.filter(miss => miss.system.link == link), hidden)
+}
+
+pub fn for_hour(hour: Hour, misses: [Miss], hidden: [System]) -> Bar {
+  claim result.total() == misses.count(miss => clock.hour_of(miss.minute) == hour)
+
+  bar(misses.filter(miss => clock.hour_of(miss.minute) == hour), hidden)
+}
+
+fn bar(misses: [Miss], hidden: [System]) -> Bar {
+  claim result.total() == misses.size
+
+  var in_view = List.filled(Link.all.size, 0), out_of_view = 0
+  for miss in misses {
+    if hidden.has(miss.system) { out_of_view += 1 } else { in_view[Int(miss.system.link)] += 1 }
+  }
+
+  Bar { in_view, out_of_view }
+}

@@ -1,0 +1,58 @@
+import test_tabs { css, open_tab }
+import ../gestures { text }
+import ../oracle { friday, saturday }
+
+with test_tabs
+
+test "each link has its systems' minutes, with a bar to scale" {
+  tab = open_tab("/")
+  misses = oracle.misses(4, friday, saturday)
+  counts = Link.all.map(link => misses.count(it => it.system.link == link))
+  expect tab.texts(css("#links .minutes")) == counts.map(count => "{count} min")
+  expect tab.attribute(css("#links .via-trunk"), "style")
+    == "flex-basis: {counts[2] * 100 / counts[1]}%;"
+}
+
+test "unticking a link takes its systems from the ranking, and only hatches its bars" {
+  tab = open_tab("/")
+  figures = text(tab, "#links .minutes, .service .name")
+  hour = tab.name_of(css("#hour-14"))
+  tab.click("Microwave")
+  expect text(tab, "#ranking td:nth-child(1)").starts_with("Image archive | Drug cabinets")
+  expect text(tab, "#links .minutes, .service .name") == figures
+  expect tab.name_of(css("#hour-14")) == hour
+  expect tab.attribute(css("#links .hatched"), "style") == "flex-basis: 100%;"
+
+  tab.click("Microwave")
+  expect tab.count(css(".hatched")) == 0
+}
+
+test "with every link unticked, the ranking doesn't say that all is well" {
+  tab = open_tab("/")
+  for link in Link.all { tab.click(link.label) }
+  expect tab.is_visible("Every system that's responsible is out of view.")
+}
+
+test "choosing hours narrows the count, and every hour keeps its own bar" {
+  tab = open_tab("/")
+  misses = oracle.misses(4, friday, saturday)
+  for hour in [12, 16, 3, 3] { tab.click(css("#hour-{hour}")) }
+  chosen = misses.filter(it => it.minute / 60 % 24 is 12 | 16)
+  expect text(tab, "#lane-surgery .missed") == "{chosen.count(it => it.service == :surgery)} min"
+  expect tab.count(css("#lane-surgery .skipped")) == 3
+  for hour in 0..24 {
+    count = misses.count(it => it.minute / 60 % 24 == hour)
+    expect tab.name_of(css("#hour-{hour}")).ends_with(", {count} min over target")
+  }
+
+  tab.click("Count all hours")
+  expect text(tab, "#lane-surgery .missed") == "{misses.count(it => it.service == :surgery)} min"
+}
+
+test "a service isn't said to meet its target when no minute is counted" {
+  tab = open_tab("/")
+  tab.click("Storm")
+  tab.click(css("#hour-3"))
+  expect text(tab, "#lane-surgery .missed") == "not counted"
+  expect tab.is_visible("None of the chosen hours is in this span.")
+}
