@@ -5,6 +5,7 @@ import ./views/bars { Hours, Links }
 import ./views/lanes { Lanes }
 import ./views/overview { Overview }
 import ./views/ranking { Ranking }
+import ./views/summary { Summary }
 
 view Page() {
   <main on.keydown.escape={dragging.cancel()}>
@@ -17,7 +18,7 @@ view Page() {
         </p>
       </hgroup>
     </header>
-    <div class="charts"><Overview/><Lanes/></div>
+    <div class="charts"><Summary/><Overview/><Lanes/></div>
     <div class="breakdowns"><Ranking/><Links/><Hours/></div>
     <tooltips.Tooltips/>
   </main>

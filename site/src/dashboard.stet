@@ -7,6 +7,7 @@ import ./rules/exposure
 import ./rules/network { Service, System }
 import ./rules/period { Period, Span }
 import ./rules/report { Filter }
+import ./rules/scores { worst_of }
 
 // The page opens on a stormy Friday, where there's something to see.
 const first_week = 4
@@ -22,6 +23,8 @@ pub live tracks = Service.all.map(service => exposure.measure(@week.log, service
 pub live shapes = @tracks.map(track => sawtooth.draw(track.readings, track.service.target))
 pub live filter = Filter { period: Period { span: @span, hours: @hours }, hidden: @hidden }
 pub live figures = report.report(@tracks, @filter)
+pub live included_scores = @figures.scores.filter(score => @filter.includes(score.service))
+pub live worst = worst_of(@included_scores)
 
 // The chart of hours ignores its own filter, so that there's still something to choose from.
 pub live misses_at_any_hour =

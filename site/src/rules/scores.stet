@@ -27,3 +27,11 @@ pub fn score(track: Track, period: Period) -> Score {
 
   Score { service: track.service, counted, missed, worst: highest }
 }
+
+pub data Worst { service: Service, reading: Reading }
+
+// Returns the loss that's the largest multiple of its service's target.
+pub fn worst_of(scores: [Score]) -> Worst? {
+  peaks = scores.filter_map(it => it.worst.map(reading => Worst { service: it.service, reading }))
+  peaks.max_by(it => it.reading.loss * 1000 / it.service.target)
+}

@@ -25,3 +25,12 @@ test "only the chosen hours are counted" {
   expect score(track, Period { hours: [5] })
     == Score { service: :intensive_care, counted: 0, missed: 0, worst: none }
 }
+
+test "the worst loss is judged against each service's own target" {
+  period = Period { span: Span { from: 0, to: 40 } }
+  small = score(samples.track(:intensive_care), period)
+  large = score(samples.track(:surgery), Period {})
+  expect small.worst?.loss == 29 and large.worst?.loss == 49
+  expect worst_of([large, small])?.service == Service.intensive_care
+  expect worst_of([]) is none
+}

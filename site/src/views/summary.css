@@ -1,0 +1,7 @@
+dl { display: grid; grid-template-columns: repeat(4, minmax(0, 1fr)); gap: 12px 16px; margin: 0 }
+dd { min-height: 1lh; margin: 0 }
+
+/* Nothing here wraps, or the chart below would jump while it's being brushed. */
+dt, dd { overflow: hidden; text-overflow: ellipsis; white-space: nowrap }
+
+.value { font-size: clamp(17px, 1.55vw, 24px); font-weight: 650; letter-spacing: -0.02em; line-height: 1.3 }

@@ -1,0 +1,26 @@
+import test_tabs { css, open_tab }
+import ../gestures { text }
+import ../oracle { friday, saturday }
+
+with test_tabs
+
+test "the summary agrees with the log" {
+  tab = open_tab("/")
+  misses = oracle.misses(4, friday, saturday)
+  worst = misses.sorted_by(it => -it.loss * 720 / it.service.target)[0]
+  expect tab.texts(css("#summary .value"))
+    == [misses.size.with_commas(), "6 of 7", clock.duration(worst.loss), "Bedside monitors"]
+  expect tab.texts(css("#summary dd.hint")) == [
+    "of 10,080 service minutes",
+    "Intensive care the longest",
+    "{worst.service.label}, {clock.day_and_time(worst.minute)}",
+    "{misses.count(it => it.system == :monitors)} min, via Microwave",
+  ]
+}
+
+test "hiding the worst system changes nothing in the summary" {
+  tab = open_tab("/")
+  before = text(tab, "#summary")
+  tab.click("Hide Bedside monitors")
+  expect text(tab, "#summary") == before
+}
