@@ -57,7 +57,7 @@ html, body { background: var(--page); font-variant-numeric: tabular-nums }
 /* Services and systems share these columns, so that their charts line up. */
 .lane {
   display: grid;
-  grid-template-columns: 204px minmax(0, 1fr);
+  grid-template-columns: 196px minmax(0, 1fr) 156px;
   column-gap: 14px;
   border-bottom: 1px solid var(--border);
 }
@@ -71,6 +71,7 @@ html, body { background: var(--page); font-variant-numeric: tabular-nums }
   text-align: left;
 }
 
+.lane > .readout { display: grid; align-content: center }
 .lane small { grid-column: 1 / -1; color: var(--muted-foreground); font-size: 12px }
 
 /* Minutes that are out of view keep their room in every bar, and are hatched. */

@@ -1,6 +1,6 @@
 main {
   display: grid;
-  grid-template-columns: minmax(0, 1fr) 400px;
+  grid-template-columns: minmax(0, 1fr) 360px;
   gap: 12px;
   max-width: 1680px;
   margin: 0 auto;

@@ -2,6 +2,7 @@
 import ./charts/axis
 import ./charts/brush { Grip }
 import ./dashboard
+import ./failure
 import ./rules/clock
 import ./rules/period { Span, whole_week }
 
@@ -30,7 +31,7 @@ var drag: Drag? = none
 // What the lanes will zoom to when the pointer is released.
 pub live marquee = if @drag is some(drag) and drag.chart == :lane { drag.selected } else { none }
 
-fn minute_under(chart: Chart, event: PointerEvent) -> Int {
+pub fn minute_under(chart: Chart, event: PointerEvent) -> Int {
   match chart {
     :week => axis.minute_at(whole_week, event.x / event.width, step: week_step)
     :lane => axis.minute_at(dashboard.span, event.x / event.width)
@@ -74,6 +75,8 @@ pub fn release(event: PointerEvent) {
     dashboard.show_span(selected)
   } else if held.chart == :week {
     dashboard.show_span(brush.day_of(minute))
+  } else {
+    failure.pin(minute)
   }
 }
 

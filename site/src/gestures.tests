@@ -5,11 +5,17 @@ pub fn week_chart() -> Text { css("#week-chart svg") }
 
 pub fn lane_chart(name: Str) -> Text { css("#lane-{name} .plot > svg") }
 
+pub fn point(tab: BrowserTab, chart: Str, minute: Int) {
+  box = tab.attribute(chart, "viewBox") else panic("a chart has a viewBox")
+  top = box.words().list()[1].to_float() else panic("a viewBox has numbers")
+  tab.point_at(chart, F64(minute), top / 2.0)
+}
+
 // This leaves the pointer down.
 pub fn start_drag(tab: BrowserTab, chart: Str, from: Int, to: Int) {
-  tab.point_at(chart, F64(from), -1.0)
+  point(tab, chart, from)
   tab.pointer_down()
-  tab.point_at(chart, F64(to), -1.0)
+  point(tab, chart, to)
 }
 
 pub fn drag(tab: BrowserTab, chart: Str, from: Int, to: Int) {

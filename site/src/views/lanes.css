@@ -10,3 +10,4 @@
 
 .heading { color: var(--muted-foreground); font-size: 12px }
 .missed { font-weight: 600 }
+#moment strong { color: var(--foreground); font-size: 13px }

@@ -1,10 +1,12 @@
 // A lane for each service, with its score and its sawtooth.
 import ../dashboard
+import ../failure
 import ../rules/clock
-import ../rules/exposure { Track }
+import ../rules/exposure { Reading, Track }
 import ../rules/network { Link }
 import ../rules/scores { Score }
 import ./plot { Axis, Plot }
+import ./scrubber { Scrubber }
 
 pub view Lanes() {
   <section class="panel" aria-label="Services">
@@ -15,8 +17,12 @@ pub view Lanes() {
     <div class="lane heading">
       <span>"Service and time over target"</span>
       <Axis span={dashboard.span}/>
+      <span id="moment">
+        "Had it failed " <strong>{clock.day_and_time(failure.minute)}</strong>
+      </span>
     </div>
     for track in dashboard.tracks key track.service { <ServiceLane track={track}/> }
+    <Scrubber/>
   </section>
 }
 
@@ -32,6 +38,7 @@ view Legend() {
 
 view ServiceLane(track: Track) {
   live service = track.service
+  live reading = track.readings[failure.minute]
   live score = dashboard.figures.scores[Int(@service)]
 
   <div class="lane service" id="lane-{@service.name}">
@@ -48,7 +55,16 @@ view ServiceLane(track: Track) {
       shape={dashboard.shapes[Int(@service)]}
       target={@service.target}
       peak={track.peak(dashboard.span)}
+      loss={@reading.loss}
     />
+    <Readout reading={@reading} is_missed={track.misses(@reading)}/>
+  </div>
+}
+
+view Readout(reading: Reading, is_missed: Bool) {
+  <div class="readout">
+    <strong class.danger={is_missed}>"{clock.duration(reading.loss)} lost"</strong>
+    <small>"{reading.stalest.label}, {clock.time_of_day(reading.restore_point())}"</small>
   </div>
 }
 

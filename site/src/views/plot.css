@@ -6,13 +6,33 @@
   user-select: none;
 }
 
-svg { position: absolute; inset: 0; width: 100%; height: 100% }
+svg { position: absolute; inset: 0; width: 100%; height: 100%; will-change: transform }
 path, line { vector-effect: non-scaling-stroke; stroke-linejoin: round }
 
 .outline { fill: var(--calm-fill); stroke: var(--calm-line); stroke-width: 0.8 }
 .excess { fill: var(--link); fill-opacity: 0.82; stroke: var(--link) }
 .target { stroke: var(--foreground); stroke-opacity: 0.6; stroke-dasharray: 4 4 }
 .grid { stroke: var(--border) }
+
+.cursor {
+  position: absolute;
+  top: 0;
+  bottom: -1px;
+  width: 1px;
+  background: var(--foreground);
+  pointer-events: none;
+}
+
+.cursor span {
+  position: absolute;
+  left: -4px;
+  width: 9px;
+  height: 9px;
+  border: 1.5px solid var(--panel);
+  border-radius: 50%;
+  background: var(--foreground);
+  translate: 0 50%;
+}
 
 .band { position: absolute; top: 0; bottom: 0; pointer-events: none }
 

@@ -3,17 +3,22 @@ import ../charts/axis
 import ../charts/sawtooth { Sawtooth }
 import ../dashboard
 import ../dragging
+import ../failure
 import ../rules/period { Span }
 
-// `peak` is the largest loss that has to fit.
-pub view Plot(label: Str, shape: Sawtooth, target: Int, peak: Int) {
+// `peak` is the largest loss that has to fit, and `loss` is the one at the moment of failure.
+pub view Plot(label: Str, shape: Sawtooth, target: Int, peak: Int, loss: Int) {
   live span = dashboard.span
   live top = max(F64(peak) * 1.08, F64(target) * 1.4)
 
   <div
     class="plot"
     on.pointerdown={dragging.press(:lane, event)}
-    on.pointermove={dragging.move(event)}
+    on.pointermove={
+      dragging.move(event)
+      if not event.touch { failure.hover(dragging.minute_under(:lane, event)) }
+    }
+    on.pointerleave={failure.end_hover()}
     on.pointerup={dragging.release(event)}
     on.pointercancel={dragging.cancel()}
   >
@@ -33,6 +38,9 @@ pub view Plot(label: Str, shape: Sawtooth, target: Int, peak: Int) {
     for gap in dashboard.filter.period.gaps() key gap.1 {
       <Band class="skipped" span={@span} from={gap.0} to={gap.1}/>
     }
+    <div class="cursor" style.left="{axis.percent(@span, failure.minute)}%">
+      <span style.bottom="{F64(loss) * 100.0 / @top}%"></span>
+    </div>
     if dragging.marquee is some(marquee) {
       <Band class="marquee" span={@span} from={marquee.from} to={marquee.to}/>
     }

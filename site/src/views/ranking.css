@@ -1,5 +1,5 @@
 /* The height is fixed, so that the panels below hold still while the week is being brushed. */
-.ranks { height: 268px }
+.ranks { height: 348px }
 .ranks :global(td:first-child) { width: 100% }
 
 .bar {

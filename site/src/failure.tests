@@ -1,0 +1,67 @@
+import test_tabs { BrowserTab, css, open_tab, wait }
+import ./gestures { drag, lane_chart, point, text }
+import ./oracle { friday }
+import ./rules/clock
+
+with test_tabs
+
+fn moment(tab: BrowserTab) -> Text { text(tab, "#moment strong") }
+
+test "each lane says what a failure would have lost" {
+  tab = open_tab("/")
+  for at in [friday, friday + 785, friday + 1439] {
+    tab.type("Moment of failure", "{at}")
+    expect moment(tab) == clock.day_and_time(at)
+    for it in oracle.losses(4, at, at + 1) {
+      readout = "#lane-{it.service.name} .readout"
+      expect text(tab, "{readout} strong") == "{clock.duration(it.loss)} lost"
+      expect text(tab, "{readout} small") == "{it.system.label}, {clock.time_of_day(at - it.loss)}"
+      expect tab.count(css("{readout} .danger")) == Int(it.loss > it.service.target)
+    }
+  }
+}
+
+test "the moment is the span's worst, unless one in the span is pinned" {
+  tab = open_tab("/")
+  expect tab.has_text(css("#summary"), moment(tab))
+  tab.type("Moment of failure", "{friday + 720}")
+  tab.click("Storm")
+  expect moment(tab) == "Fri 12:00"
+  tab.click("Fiber cut")
+  expect moment(tab).starts_with("Sun") and tab.has_text(css("#summary"), moment(tab))
+}
+
+test "a click pins the moment, and pointing only previews one" {
+  tab = open_tab("/")
+  chart = lane_chart("emergency")
+  drag(tab, chart, friday + 720, friday + 720)
+  (lane, cursor) = (tab.bounding_box(chart), tab.bounding_box(css("#lane-emergency .cursor")))
+  expect (cursor.x - lane.x - lane.width / 2.0).abs() < 1.0
+  point(tab, chart, friday + 60)
+  expect moment(tab) == "Fri 01:00"
+  tab.hover(css("h1"))
+  expect moment(tab) == "Fri 12:00" and text(tab, "#span") == "Fri 00:00 to 24:00"
+}
+
+test "a replay can be paused, stops at the end, and then starts over" {
+  tab = open_tab("/")
+  tab.click("Replay")
+  wait(910ms)
+  tab.click("Pause")
+  wait(1s)
+  expect moment(tab) == "Fri 01:00"
+  tab.type("Moment of failure", "{friday + 1430}")
+  tab.click("Replay")
+  wait(1s)
+  expect moment(tab) == "Fri 23:59"
+  tab.click("Replay")
+  expect moment(tab) == "Fri 00:00"
+}
+
+test "a replay stops when the span changes" {
+  tab = open_tab("/")
+  tab.click("Replay")
+  tab.click("Upgrade")
+  wait(100ms)
+  expect tab.is_visible("Replay") and moment(tab).starts_with("Wed")
+}
