@@ -16,12 +16,19 @@ const first_span = Span { from: 4 * clock.day, to: 5 * clock.day }
 pub var week_number = first_week
 pub var span = first_span
 pub var hours: List<Hour> = []
+pub var focus: Service? = none
 pub var hidden: List<System> = []
 
 pub live week = replication.invent_week(@week_number)
 pub live tracks = Service.all.map(service => exposure.measure(@week.log, service, clock.week))
 pub live shapes = @tracks.map(track => sawtooth.draw(track.readings, track.service.target))
-pub live filter = Filter { period: Period { span: @span, hours: @hours }, hidden: @hidden }
+
+pub live filter = Filter {
+  period: Period { span: @span, hours: @hours },
+  service: @focus,
+  hidden: @hidden,
+}
+
 pub live figures = report.report(@tracks, @filter)
 pub live included_scores = @figures.scores.filter(score => @filter.includes(score.service))
 pub live worst = worst_of(@included_scores)
@@ -31,6 +38,10 @@ pub live misses_at_any_hour =
   report.find_misses(@tracks, Filter { ..@filter, period: Period { span: @span } })
 
 pub fn show_span(chosen: Span) { @span = chosen }
+
+pub fn toggle_focus(service: Service) {
+  @focus = if @focus == service { none } else { service }
+}
 
 pub fn count_hours(chosen: List<Hour>) { @hours = chosen }
 

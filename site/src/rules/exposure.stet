@@ -47,6 +47,20 @@ pub fn measure(log: [Transfer], service: Service, minutes: Size) -> Track {
   Track { service, readings }
 }
 
+// The readings that a service would have if it relied on this system alone.
+pub fn system_readings(
+  log: [Transfer],
+  system: System,
+  target: Int,
+  minutes: Size,
+) -> List<Reading> {
+  points = restore_points(log, system, minutes)
+  List.filled_by(minutes, minute => {
+    loss = minute - points[minute]
+    Reading { minute, loss, stalest: system, late_systems: Int(loss > target) }
+  })
+}
+
 fn first_oldest(ages: [Int]) -> Int {
   require ages.size > 0
   claim 0 <= result < ages.size

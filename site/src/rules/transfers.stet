@@ -11,6 +11,8 @@ pub type Outcome = arrived | failed
 pub data Transfer { system: System, taken: Int, ended: Int, outcome: Outcome = :arrived }
   where log_start <= taken <= ended
 
+pub fn Transfer.is_in_flight(self, minute: Int) -> Bool { @taken <= minute < @ended }
+
 fn Transfer.delivers(self, system: System) -> Bool { @system == system and @outcome == :arrived }
 
 // A copy that arrived before the week began counts from the week's first minute.

@@ -11,3 +11,11 @@
 .heading { color: var(--muted-foreground); font-size: 12px }
 .missed { font-weight: 600 }
 #moment strong { color: var(--foreground); font-size: 13px }
+
+button.name { margin-left: -8px; padding: 0 0 0 8px; border-radius: 6px }
+button.name:hover { background: var(--muted) }
+.name strong { display: flex; align-items: center; gap: 2px; margin-left: -4px; white-space: nowrap }
+.name :global(svg) { color: var(--muted-foreground); transition: rotate 150ms }
+.name[aria-expanded="true"] :global(svg) { rotate: 90deg }
+.service:has([aria-expanded="true"]) { --plot-height: 110px }
+.left-out :global(.plot) { opacity: 0.5 }

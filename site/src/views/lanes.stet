@@ -1,4 +1,5 @@
 // A lane for each service, with its score and its sawtooth.
+import icons { Icon }
 import ../dashboard
 import ../failure
 import ../rules/clock
@@ -7,6 +8,7 @@ import ../rules/network { Link }
 import ../rules/scores { Score }
 import ./plot { Axis, Plot }
 import ./scrubber { Scrubber }
+import ./systems { Systems }
 
 pub view Lanes() {
   <section class="panel" aria-label="Services">
@@ -38,18 +40,23 @@ view Legend() {
 
 view ServiceLane(track: Track) {
   live service = track.service
+  live is_open = dashboard.focus == @service
   live reading = track.readings[failure.minute]
   live score = dashboard.figures.scores[Int(@service)]
 
-  <div class="lane service" id="lane-{@service.name}">
-    <div class="name">
-      <strong>{@service.label}</strong>
+  <div
+    class="lane service"
+    class.left-out={not dashboard.filter.includes(@service)}
+    id="lane-{@service.name}"
+  >
+    <button class="plain name" aria-expanded={@is_open} on.click={dashboard.toggle_focus(@service)}>
+      <strong><Icon name={icons.chevron_right}/>{@service.label}</strong>
       <Verdict score={@score}/>
       <small>
         "Target {clock.duration(@service.target)}"
         if @score.worst is some(worst) { " · peak {clock.duration(worst.loss)}" }
       </small>
-    </div>
+    </button>
     <Plot
       label="Potential loss for {@service.label}"
       shape={dashboard.shapes[Int(@service)]}
@@ -59,6 +66,7 @@ view ServiceLane(track: Track) {
     />
     <Readout reading={@reading} is_missed={track.misses(@reading)}/>
   </div>
+  if @is_open { <Systems track={track}/> }
 }
 
 view Readout(reading: Reading, is_missed: Bool) {

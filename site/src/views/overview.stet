@@ -75,13 +75,13 @@ view WeekChart() {
       viewBox="0 {-@top} {whole_week.to} {@top}"
       preserveAspectRatio="none"
     >
-      for service in Service.all {
+      for service in Service.all if dashboard.filter.includes(service) {
         <g transform="scale(1 {1.0 / F64(service.target)})">
           <Outline shape={dashboard.shapes[Int(service)]}/>
         </g>
       }
       // These come last, so that one service's calm stretch can't cover another's miss.
-      for service in Service.all {
+      for service in Service.all if dashboard.filter.includes(service) {
         <g transform="scale(1 {1.0 / F64(service.target)})">
           <Excesses shape={dashboard.shapes[Int(service)]}/>
         </g>

@@ -1,0 +1,16 @@
+.systems {
+  --plot-height: 50px;
+  margin: 0 -18px;
+  padding: 0 18px 8px;
+  border-bottom: 1px solid var(--border);
+  background: color-mix(in srgb, var(--page) 65%, var(--panel));
+}
+
+.name { padding-left: 16px }
+.hint { margin-top: 8px }
+.badge { margin-left: 6px }
+
+.crossings { display: block; width: 100%; height: 16px; margin-top: 6px }
+path { vector-effect: non-scaling-stroke }
+.arrived { stroke: var(--calm-line); stroke-width: 0.8 }
+.failed { stroke: var(--destructive); stroke-width: 2.5 }
