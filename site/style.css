@@ -81,3 +81,4 @@ html, body { background: var(--page); font-variant-numeric: tabular-nums }
 
 .panel .compact { --row-background: var(--panel); border: 0; border-radius: 0; font-size: 13px }
 .panel .compact :is(td, th) { height: 33px; padding-block: 0; padding-inline: 6px }
+.panel .listing { --row-background: var(--panel) }

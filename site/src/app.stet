@@ -2,6 +2,7 @@ import icons { Icon }
 import widgets/tooltips
 import ./dragging
 import ./views/bars { Hours, Links }
+import ./views/episode_table { EpisodeTable }
 import ./views/lanes { Lanes }
 import ./views/overview { Overview }
 import ./views/ranking { Ranking }
@@ -18,8 +19,9 @@ view Page() {
         </p>
       </hgroup>
     </header>
-    <div class="charts"><Summary/><Overview/><Lanes/></div>
+    <div class="charts" id="charts"><Summary/><Overview/><Lanes/></div>
     <div class="breakdowns"><Ranking/><Links/><Hours/></div>
+    <section class="panel" id="details"><EpisodeTable/></section>
     <tooltips.Tooltips/>
   </main>
 }

@@ -1,0 +1,16 @@
+import ./report { Filter, find_misses }
+import ./samples
+
+test "an episode goes on when the stalest system changes, and ends at a gap" {
+  episodes = join(find_misses(samples.tracks(), Filter {}))
+  expect episodes.map(it => (it.service, it.from, it.minutes, it.peak.loss)) == [
+    (:intensive_care, 31, 39, 49), (:emergency, 51, 19, 49), (:surgery, 66, 4, 49),
+    (:surgery, 106, 4, 49),
+  ]
+  expect episodes[0].systems == [:records, :monitors]
+}
+
+test "one service's episode doesn't run on into another's" {
+  miss = Miss { service: :surgery, minute: 7, loss: 50, system: :blood, is_alone: true }
+  expect join([miss, Miss { ..miss, service: :pharmacy, minute: 8 }]).size == 2
+}

@@ -1,0 +1,94 @@
+// Each stretch of the selection that a service spent over its target.
+import fields
+import icons { Icon }
+import extra/data_table
+import ../charts/brush
+import ../dashboard
+import ../failure
+import ../rules/clock
+import ../rules/episodes { Episode }
+import ../rules/network { Link }
+
+data Row {
+  service: Text,
+  systems: Text,
+  link: Link,
+  from: Int,
+  minutes: Int,
+  peak: Int,
+  peak_minute: Int,
+}
+
+Row is fields.Fields
+
+const columns = [
+  data_table.column("service", "Service"),
+  data_table.column("systems", "Waiting on"),
+  data_table.column("from", "When"),
+  data_table.column("minutes", "Over target"),
+  data_table.column("peak", "Peak loss"),
+  data_table.actions_column("Inspect"),
+]
+
+fn row_of(episode: Episode) -> Row {
+  Row {
+    service: episode.service.label,
+    systems: episode.systems.map(system => system.label).join(", "),
+    link: episode.systems[0].link,
+    from: episode.from,
+    minutes: episode.minutes,
+    peak: episode.peak.loss,
+    peak_minute: episode.peak.minute,
+  }
+}
+
+fn Row.when(self) -> Text { clock.stretch(@from, @from + @minutes) }
+
+fn inspect(row: Row) {
+  dashboard.show_span(brush.around(row.from, row.from + row.minutes))
+  failure.pin(row.peak_minute)
+  Window.scroll_into_view("charts")
+}
+
+pub view EpisodeTable() {
+  var query = data_table.Query { page_size: 10 }
+  live rows = episodes.join(dashboard.figures.misses).map(row_of)
+  live table = data_table.table(
+    @rows,
+    row => "{row.service} {row.from}",
+    columns,
+    @query,
+    default_sort: "-minutes",
+    on.query: @query = value,
+  )
+
+  <data_table.Table
+    table={@table}
+    label="Missed targets"
+    empty="There are none in this selection."
+    class="listing"
+  >
+    view cell(row, field) {
+      match field {
+        "systems" => <span><span class="swatch via-{row.link.name}"></span>{row.systems}</span>
+        "from" => "{row.when()}"
+        "minutes" => "{row.minutes} min"
+        "peak" => "{clock.duration(row.peak)}"
+        "actions" => <InspectButton row={row}/>
+        else => "{@table.cell_text(row, field)}"
+      }
+    }
+  </data_table.Table>
+  <data_table.Footer table={@table}/>
+}
+
+view InspectButton(row: Row) {
+  <button
+    class="ghost icon small"
+    aria-label="Inspect {row.service}, {row.when()}"
+    data-tip="Zoom to its peak"
+    on.click={inspect(row)}
+  >
+    <Icon name={icons.scan_search}/>
+  </button>
+}

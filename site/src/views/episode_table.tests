@@ -1,0 +1,26 @@
+import test_tabs { css, open_tab }
+import ../gestures { text }
+import ../oracle { friday, saturday }
+
+with test_tabs
+
+test "the longest missed target comes first, and can be inspected" {
+  tab = open_tab("/")
+  storm = oracle.misses(4, friday, saturday).filter(it => it.system == :monitors)
+  peak = storm.sorted_by(it => -it.loss)[0]
+  when = clock.stretch(storm[0].minute, storm[storm.size - 1].minute + 1)
+  expect tab.texts(css("#details td"))[..5]
+    == ["Intensive care", "Bedside monitors", when, "{storm.size} min", clock.duration(peak.loss)]
+
+  tab.type("Moment of failure", "{friday + 720}")
+  tab.click("Inspect Intensive care, {when}")
+  expect text(tab, "#span") == "Fri 11:00 to 18:00"
+  expect text(tab, "#moment strong") == clock.day_and_time(peak.minute)
+}
+
+test "a missed target stays listed when its system is out of view" {
+  tab = open_tab("/")
+  before = text(tab, "#details td")
+  tab.click("Microwave")
+  expect text(tab, "#details td") == before
+}
