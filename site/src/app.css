@@ -9,8 +9,6 @@ main {
 
 .charts, .breakdowns { display: flex; flex-direction: column; gap: 12px }
 
-#details { grid-column: 1 / -1 }
-
 header { grid-column: 1 / -1; display: flex; flex-wrap: wrap; align-items: center; gap: 8px 12px }
 hgroup { flex: 1 1 240px }
 h1 { margin: 0; font-size: 20px; letter-spacing: -0.02em }

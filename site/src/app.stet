@@ -2,7 +2,7 @@ import icons { Icon }
 import widgets/tooltips
 import ./dragging
 import ./views/bars { Hours, Links }
-import ./views/episode_table { EpisodeTable }
+import ./views/details { Details }
 import ./views/lanes { Lanes }
 import ./views/overview { Overview }
 import ./views/ranking { Ranking }
@@ -21,7 +21,7 @@ view Page() {
     </header>
     <div class="charts" id="charts"><Summary/><Overview/><Lanes/></div>
     <div class="breakdowns"><Ranking/><Links/><Hours/></div>
-    <section class="panel" id="details"><EpisodeTable/></section>
+    <Details/>
     <tooltips.Tooltips/>
   </main>
 }

@@ -1,0 +1,2 @@
+section { grid-column: 1 / -1 }
+header { justify-content: space-between }

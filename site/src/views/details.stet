@@ -1,0 +1,47 @@
+// The two tables at the foot of the page.
+import browser
+import icons { Icon }
+import widgets/tabs
+import ../dashboard
+import ../rules/listing
+import ./episode_table { EpisodeTable }
+import ./log_table { LogTable }
+
+table Tab  | label: Str {
+  episodes | "Missed targets"
+  log      | "Transfer log"
+}
+
+fn download_log() {
+  text = listing.to_csv(listing.select(dashboard.week.log, dashboard.filter))
+  Files.download(File([text], "transfers-week-{dashboard.week_number}.csv"))
+}
+
+pub view Details() {
+  var selected = Tab.episodes
+
+  <section class="panel" id="details" aria-label="Details">
+    <header>
+      <tabs.Tabs
+        id="tables"
+        aria-label="Tables"
+        items={Tab.all}
+        selected={@selected}
+        on.select={@selected = value}
+      >
+        view label(tab) { {tab.label} }
+      </tabs.Tabs>
+      if @selected == :log {
+        <button class="small" on.click={download_log()}>
+          <Icon name={icons.download}/>"Download CSV"
+        </button>
+      }
+    </header>
+    <tabs.Panel id="tables">
+      match @selected {
+        :episodes => <EpisodeTable/>
+        :log => <LogTable/>
+      }
+    </tabs.Panel>
+  </section>
+}

@@ -1,0 +1,33 @@
+import test_tabs { css, open_tab }
+import ../invented/replication
+import ../oracle { friday, saturday }
+
+with test_tabs
+
+test "the log lists the selection's transfers, sorts them, and downloads them all" {
+  tab = open_tab("/")
+  tab.click(css("#lane-surgery button"))
+  tab.click("Metro fiber")
+  tab.click("Transfer log")
+  log = replication.invent_week(4).log.filter(
+    sent => sent.system is :schedule | :blood and sent.taken < saturday and sent.ended >= friday
+  )
+  expect tab.texts(css("#details td"))[..6] == cells(log[0])
+
+  for _ in 0..2 { tab.click("On the way") }
+  expect tab.texts(css("#details td"))[..6] == cells(log.sorted_by(it => it.taken - it.ended)[0])
+
+  tab.click("Download CSV")
+  expect tab.downloads().map(file => file.text().lines().size) == [log.size + 1]
+}
+
+fn cells(sent: Transfer) -> List<Text> {
+  [
+    sent.system.label,
+    sent.system.link.label,
+    sent.outcome.name,
+    clock.day_and_time(sent.taken),
+    clock.day_and_time(sent.ended),
+    clock.duration(sent.ended - sent.taken),
+  ]
+}
