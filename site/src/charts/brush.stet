@@ -21,10 +21,19 @@ pub fn shifted(span: Span, minutes: Int) -> Span {
   fit(span.from + minutes, span.length())
 }
 
-pub fn centered(minute: Int, length: Int) -> Span {
-  kept = max(length, shortest_span)
-  fit(minute - kept / 2, kept)
+// Returns the first, the middle or the last half of a span, whichever best shows `minute`.
+pub fn halved(span: Span, minute: Int) -> Span {
+  claim span.from <= result.from and result.to <= span.to
+  claim if span.has(minute) { result.has(minute) }
+
+  length = max(span.length() / 2, shortest_span)
+  third = span.length() / 3
+  if minute < span.from + third { return fit(span.from, length) }
+  if minute >= span.to - third { return fit(span.to - length, length) }
+  fit(span.from + (span.length() - length) / 2, length)
 }
+
+pub fn doubled(span: Span) -> Span { fit(span.from - span.length() / 2, span.length() * 2) }
 
 pub fn day_of(minute: Int) -> Span { fit(minute.floor_div(clock.day) * clock.day, clock.day) }
 

@@ -29,5 +29,5 @@ test "any drag gives a span" (start: Span, pressed: i16, released: i16) {
 }
 
 expect around(130, 250) == Span { from: 60, to: 360 }
-expect centered(500, 10) == Span { from: 485, to: 515 }
+expect [1100, 1500, 1900].map(minute => halved(span, minute).from) == [1000, 1250, 1500]
 expect day_of(clock.week) == Span { from: 8640, to: 10_080 }

@@ -1,5 +1,3 @@
-.tools { display: flex; align-items: center; gap: 2px; margin-left: auto }
-
 /* The heading keeps its width, so that the chart can't move while it's being brushed. */
 h2 { min-width: 12em }
 

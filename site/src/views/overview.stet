@@ -8,6 +8,7 @@ import ../invented/incidents
 import ../rules/network { Service }
 import ../rules/period { whole_week }
 import ./plot { Axis, Band, Excesses, Outline, TargetLine }
+import ./toolbar { SpanSlider, Toolbar }
 
 pub view Overview() {
   <section class="panel" aria-label="The week">
@@ -19,19 +20,8 @@ pub view Overview() {
     <Incidents/>
     <WeekChart/>
     <Axis span={whole_week}/>
+    <SpanSlider/>
   </section>
-}
-
-view Toolbar() {
-  <div class="tools">
-    <button
-      class="small"
-      disabled={dashboard.span == whole_week}
-      on.click={dashboard.show_span(whole_week)}
-    >
-      "Whole week"
-    </button>
-  </div>
 }
 
 view Incidents() {

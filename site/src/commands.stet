@@ -1,0 +1,41 @@
+// What the toolbar and the keyboard can do.
+import widgets/shortcuts { Command }
+import ./charts/brush
+import ./dashboard
+import ./dragging
+import ./failure
+import ./rules/period { whole_week }
+
+pub table Action | label: Str             | keys: Str {
+  earlier        | "Earlier"              | "["
+  later          | "Later"                | "]"
+  zoom_in        | "Zoom in"              | "i"
+  zoom_out       | "Zoom out"             | "o"
+  whole_week     | "Whole week"           | "w"
+  fail_sooner    | "Fail a minute sooner" | ","
+  fail_later     | "Fail a minute later"  | "."
+  replay         | "Replay or pause"      | "p"
+  help           | "How it works"         | "?"
+}
+
+pub const all = Action.all.map(id => Command { id, label: id.label, keys: id.keys })
+
+pub var shows_help = false
+
+pub fn close_help() { @shows_help = false }
+
+pub fn run(chosen: Action) {
+  dragging.cancel()
+  span = copy dashboard.span
+  match chosen {
+    :earlier => dashboard.show_span(brush.shifted(span, -span.length()))
+    :later => dashboard.show_span(brush.shifted(span, span.length()))
+    :zoom_in => dashboard.show_span(brush.halved(span, failure.minute))
+    :zoom_out => dashboard.show_span(brush.doubled(span))
+    :whole_week => dashboard.show_span(whole_week)
+    :fail_sooner => failure.pin(failure.minute - 1)
+    :fail_later => failure.pin(failure.minute + 1)
+    :replay => failure.toggle_replay()
+    :help => @shows_help = true
+  }
+}

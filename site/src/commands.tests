@@ -1,0 +1,45 @@
+import test_tabs { css, open_tab }
+import ./gestures { text }
+
+with test_tabs
+
+test "the toolbar steps and zooms the span, and stops at the week's ends" {
+  tab = open_tab("/")
+  tab.click("Zoom out")
+  expect text(tab, "#span") == "Thu 12:00 to Sat 12:00"
+  tab.click("Later")
+  expect text(tab, "#span") == "Sat 00:00 to Sun 24:00" and tab.is_disabled("Later")
+  tab.click("Earlier")
+  expect text(tab, "#span") == "Thu 00:00 to Fri 24:00"
+  tab.click("Zoom in")
+  expect text(tab, "#span") == "Fri 00:00 to 24:00"
+}
+
+test "the keys move the span and the moment, except in a text field" {
+  tab = open_tab("/")
+  tab.press("[")
+  expect text(tab, "#span") == "Thu 00:00 to 24:00"
+  tab.type("Moment of failure", "4320")
+  for key in [",", ".", "."] { tab.press(key) }
+  expect text(tab, "#moment strong") == "Thu 00:02"
+  tab.press_in("Systems out of view", "w")
+  expect text(tab, "#span") == "Thu 00:00 to 24:00"
+}
+
+test "the slider moves the brush, and follows it" {
+  tab = open_tab("/")
+  tab.type("Start, in minutes from Monday", "90")
+  expect text(tab, "#span") == "Mon 01:30 to Fri 24:00"
+  tab.type("End, in minutes from Monday", "90")
+  expect text(tab, "#span") == "Mon 01:30 to 02:00"
+  tab.click("Whole week")
+  expect tab.value("End, in minutes from Monday") == "10080"
+}
+
+test "the help opens and closes" {
+  tab = open_tab("/")
+  tab.press("?")
+  expect tab.count(css("dialog li")) == 4
+  tab.press("escape")
+  expect tab.count(css("dialog li")) == 0
+}
