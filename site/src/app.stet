@@ -1,5 +1,5 @@
-import icons { Icon }
 import widgets/shortcuts
+import widgets/toasts
 import widgets/tooltips
 import ./commands
 import ./dragging
@@ -7,6 +7,7 @@ import ./views/bars { Hours, Links }
 import ./views/details { Details }
 import ./views/help { Help }
 import ./views/lanes { Lanes }
+import ./views/masthead { Masthead }
 import ./views/overview { Overview }
 import ./views/ranking { Ranking }
 import ./views/summary { Summary }
@@ -18,22 +19,12 @@ view Page() {
     on.keydown.escape={dragging.cancel()}
     on.keydown={if @listener.press(event, commands.all) is some(chosen) { commands.run(chosen) }}
   >
-    <header>
-      <span class="logo"><Icon name={icons.database_backup}/></span>
-      <hgroup>
-        <h1>"Recovery Site Exposure"</h1>
-        <p class="hint">
-          "How much recent work each hospital service would have lost, had the main site failed"
-        </p>
-      </hgroup>
-      <button class="ghost" on.click={commands.run(:help)}>
-        <Icon name={icons.book_open}/>"How it works"
-      </button>
-    </header>
+    <Masthead/>
     <div class="charts" id="charts"><Summary/><Overview/><Lanes/></div>
     <div class="breakdowns"><Ranking/><Links/><Hours/></div>
     <Details/>
     if commands.shows_help { <Help/> }
+    <toasts.ToastList/>
     <tooltips.Tooltips/>
   </main>
 }

@@ -1,23 +1,22 @@
 // The page's state: which week it shows and how that's filtered. Everything else follows from
 // those.
+import router
+import ./bookmark { Bookmark, WeekNumber }
 import ./charts/sawtooth
 import ./invented/replication
 import ./rules/clock { Hour }
 import ./rules/exposure
 import ./rules/network { Service, System }
-import ./rules/period { Period, Span }
+import ./rules/period { Period, Span, whole_week }
 import ./rules/report { Filter }
 import ./rules/scores { worst_of }
 
-// The page opens on a stormy Friday, where there's something to see.
-const first_week = 4
-const first_span = Span { from: 4 * clock.day, to: 5 * clock.day }
-
-pub var week_number = first_week
-pub var span = first_span
-pub var hours: List<Hour> = []
-pub var focus: Service? = none
-pub var hidden: List<System> = []
+pub var opened = in_address()
+pub var week_number = @opened.week
+pub var span = @opened.filter.period.span
+pub var hours = @opened.filter.period.hours
+pub var focus = @opened.filter.service
+pub var hidden = @opened.filter.hidden
 
 pub live week = replication.invent_week(@week_number)
 pub live tracks = Service.all.map(service => exposure.measure(@week.log, service, clock.week))
@@ -29,6 +28,7 @@ pub live filter = Filter {
   hidden: @hidden,
 }
 
+pub live is_filtered = @filter != Filter {}
 pub live figures = report.report(@tracks, @filter)
 pub live included_scores = @figures.scores.filter(score => @filter.includes(score.service))
 pub live worst = worst_of(@included_scores)
@@ -36,6 +36,10 @@ pub live worst = worst_of(@included_scores)
 // The chart of hours ignores its own filter, so that there's still something to choose from.
 pub live misses_at_any_hour =
   report.find_misses(@tracks, Filter { ..@filter, period: Period { span: @span } })
+
+pub fn in_address() -> Bookmark { bookmark.parse(router.url.cut('#').0.cut('?').1 else "") }
+
+pub fn show_week(number: WeekNumber) { @week_number = number }
 
 pub fn show_span(chosen: Span) { @span = chosen }
 
@@ -54,4 +58,11 @@ pub fn hide_only(systems: List<System>) { @hidden = systems }
 pub fn set_in_view(systems: [System], is_in_view: Bool) {
   @hidden.retain(system => not systems.has(system))
   if not is_in_view { @hidden.extend(systems) }
+}
+
+pub fn clear_filters() {
+  @span = whole_week
+  @hours = []
+  @focus = none
+  @hidden = []
 }

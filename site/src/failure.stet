@@ -4,7 +4,7 @@ import ./dashboard
 const replay_tick = 60ms
 const replay_steps = 360
 
-pub var pinned: Int? = none
+pub var pinned = dashboard.opened.pinned
 var hovered: Int? = none
 
 // Until a moment in the span is picked, it's the worst one there.
@@ -29,6 +29,11 @@ pub fn pin(moment: Int) {
   replay.stop()
   @hovered = none
   @pinned = nearest_in_span(moment)
+}
+
+pub fn unpin() {
+  replay.stop()
+  @pinned = none
 }
 
 pub fn toggle_replay() {

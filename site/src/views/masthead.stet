@@ -1,0 +1,89 @@
+// The page's title and its controls. This also keeps the address up to date.
+import browser
+import icons { Icon }
+import router
+import widgets/toasts
+import ../bookmark { Bookmark }
+import ../commands
+import ../dashboard
+import ../failure
+
+// Browsers limit how often an address can change, and a drag would go over that.
+const settling_time = 250ms
+
+live mark = Bookmark {
+  week: dashboard.week_number,
+  filter: dashboard.filter,
+  pinned: failure.pinned,
+}
+
+task keep_address {
+  restart on @mark
+
+  await sleep(settling_time)
+  if dashboard.in_address() != @mark { write_address() }
+}
+
+fn write_address() {
+  path = router.url.cut('?').0.cut('#').0
+  if Href.on_this_site("{path}?{bookmark.write(@mark)}") is some(address) {
+    router.replace(address)
+  }
+}
+
+action copy_link() {
+  skip if running
+
+  write_address()
+  if await Clipboard.write(window.location.href) {
+    toasts.show("Copied a link to this view.", kind: :success)
+  } else {
+    toasts.show("The link couldn't be copied. It's in the address bar.", kind: :error)
+  }
+}
+
+view Controls() {
+  <div class="controls">
+    <select
+      aria-label="Invented week"
+      value={dashboard.week_number}
+      on.change={
+        failure.unpin()
+        dashboard.show_week(value)
+      }
+    >
+      for number in 1..=bookmark.last_week {
+        <option value="{number}">"Invented week {number}"</option>
+      }
+    </select>
+    <button
+      class="ghost"
+      disabled={not dashboard.is_filtered}
+      on.click={
+        failure.unpin()
+        dashboard.clear_filters()
+      }
+    >
+      <Icon name={icons.funnel_x}/><span>"Clear filters"</span>
+    </button>
+    <button class="ghost" on.click={copy_link()}>
+      <Icon name={icons.link}/><span>"Copy link"</span>
+    </button>
+    <button class="ghost" on.click={commands.run(:help)}>
+      <Icon name={icons.book_open}/><span>"How it works"</span>
+    </button>
+  </div>
+}
+
+pub view Masthead() {
+  <header>
+    <span class="logo"><Icon name={icons.database_backup}/></span>
+    <hgroup>
+      <h1>"Recovery Site Exposure"</h1>
+      <p class="hint">
+        "How much recent work each hospital service would have lost, had the main site failed"
+      </p>
+    </hgroup>
+    <Controls/>
+  </header>
+}
