@@ -7,6 +7,7 @@
 :root {
   --font-size: 14px;
   --radius: 8px;
+  --panel-inset: 18px;
   --page: light-dark(#f1f4f5, #0c1215);
   --panel: light-dark(#ffffff, #141c21);
   --calm-fill: light-dark(#d7e6e7, #20343a);
@@ -26,7 +27,7 @@ html, body { background: var(--page); font-variant-numeric: tabular-nums }
 
 .panel {
   min-width: 0;
-  padding: 14px 18px;
+  padding: 12px var(--panel-inset);
   border: 1px solid var(--border);
   border-radius: 12px;
   background: var(--panel);
@@ -81,4 +82,13 @@ html, body { background: var(--page); font-variant-numeric: tabular-nums }
 
 .panel .compact { --row-background: var(--panel); border: 0; border-radius: 0; font-size: 13px }
 .panel .compact :is(td, th) { height: 33px; padding-block: 0; padding-inline: 6px }
-.panel .listing { --row-background: var(--panel) }
+.panel .listing { --row-background: var(--panel); margin-bottom: 10px }
+
+/* On a phone, a lane's chart goes under its words, and gets the whole width. */
+@media (width < 720px) {
+  :root { --panel-inset: 14px }
+  .lane { grid-template-columns: minmax(0, 1fr) 146px; gap: 4px 6px; padding-top: 8px }
+  .lane > :nth-child(2) { grid-area: 2 / 1 / 3 / 3 }
+  .lane > :nth-child(3) { text-align: right }
+  .lane > .name { grid-template-columns: auto 1fr; justify-items: start }
+}

@@ -8,3 +8,12 @@ main {
 }
 
 .charts, .breakdowns { display: flex; flex-direction: column; gap: 12px }
+
+@media (width < 1240px) {
+  main { grid-template-columns: minmax(0, 1fr) }
+}
+
+@media (720px <= width < 1240px) {
+  .breakdowns { display: grid; grid-template: auto 1fr / 1fr 1fr }
+  .breakdowns :global(#ranking) { grid-area: 1 / 2 / 3 }
+}

@@ -21,7 +21,9 @@ view Page() {
   >
     <Masthead/>
     <div class="charts" id="charts"><Summary/><Overview/><Lanes/></div>
-    <div class="breakdowns"><Ranking/><Links/><Hours/></div>
+    // The ranking changes its height, so it comes last, where it can't move a filter from under the
+    // pointer.
+    <div class="breakdowns"><Links/><Hours/><Ranking/></div>
     <Details/>
     if commands.shows_help { <Help/> }
     <toasts.ToastList/>

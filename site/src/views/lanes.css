@@ -1,3 +1,4 @@
+section { flex: 1 }
 .legend { display: flex; flex-wrap: wrap; gap: 2px 14px; margin-left: auto }
 
 .dashes {
@@ -9,7 +10,7 @@
 }
 
 .heading { color: var(--muted-foreground); font-size: 12px }
-.missed { font-weight: 600 }
+.missed { min-height: 0; padding-block: 0; font-size: 12px; font-weight: 600; line-height: 18px }
 #moment strong { color: var(--foreground); font-size: 13px }
 
 button.name { margin-left: -8px; padding: 0 0 0 8px; border-radius: 6px }

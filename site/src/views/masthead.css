@@ -15,3 +15,11 @@ h1 { margin: 0; font-size: 20px; letter-spacing: -0.02em }
 
 .controls { display: flex; align-items: center; gap: 2px }
 select { width: auto; margin-right: 8px }
+
+/* The buttons' words take no room here, though a screen reader still has them. */
+@media (width < 720px) {
+  .controls { width: 100% }
+  select { margin-right: auto }
+  button { gap: 0 }
+  button span { font-size: 0 }
+}

@@ -1,5 +1,5 @@
 /* The heading keeps its width, so that the chart can't move while it's being brushed. */
-h2 { min-width: 12em }
+h2 { min-width: 12.5em }
 
 .incidents { position: relative; height: 22px }
 
@@ -47,3 +47,9 @@ h2 { min-width: 12em }
 
 .brush::before { left: -5px }
 .brush::after { right: -5px }
+
+@media (width < 720px) {
+  header .hint { order: 1; width: 100% }
+  .incidents button { left: var(--at); gap: 0; padding: 3px }
+  .incidents span { font-size: 0 }
+}

@@ -33,7 +33,7 @@ view Incidents() {
         data-tip={incidents.explain(incident.story)}
         on.click={dashboard.show_span(brush.around(incident.from, incident.to))}
       >
-        <Icon name={icons.zap}/>{incident.story.title}
+        <Icon name={icons.zap}/><span>{incident.story.title}</span>
       </button>
     }
   </div>

@@ -1,5 +1,7 @@
-/* The height is fixed, so that the panels below hold still while the week is being brushed. */
-.ranks { height: 348px }
+section { flex: 1 }
+header button { margin-left: auto }
+
+.ranks { max-height: 382px }
 .ranks :global(td:first-child) { width: 100% }
 
 .bar {

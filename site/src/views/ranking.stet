@@ -36,7 +36,18 @@ pub view Ranking() {
   }
 
   <section class="panel" id="ranking" aria-label="Systems responsible">
-    <header><h2>"Systems responsible"</h2></header>
+    <header>
+      <h2>"Systems responsible"</h2>
+      if dashboard.focus is some(service) {
+        <button
+          class="small"
+          aria-label="Stop filtering by {service.label}"
+          on.click={dashboard.toggle_focus(service)}
+        >
+          {service.label}<Icon name={icons.x}/>
+        </button>
+      }
+    </header>
     <data_table.Table
       table={@table}
       label="Ranking of systems"
@@ -52,7 +63,7 @@ pub view Ranking() {
         }
       }
     </data_table.Table>
-    <p class="hint">"Alone: the minutes that fixing only that system would win back."</p>
+    <p class="hint">"Alone: the minutes won back by fixing only that system."</p>
     <OutOfView/>
   </section>
 }

@@ -5,3 +5,7 @@ dd { min-height: 1lh; margin: 0 }
 dt, dd { overflow: hidden; text-overflow: ellipsis; white-space: nowrap }
 
 .value { font-size: clamp(17px, 1.55vw, 24px); font-weight: 650; letter-spacing: -0.02em; line-height: 1.3 }
+
+@media (width < 720px) {
+  dl { grid-template-columns: repeat(2, minmax(0, 1fr)) }
+}

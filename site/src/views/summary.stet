@@ -14,7 +14,7 @@ pub view Summary() {
     </Figure>
     <Figure name="Services that missed" value="{@missing} of {dashboard.included_scores.size}">
       if dashboard.included_scores.max_by(score => score.missed) is some(most) and most.missed > 0 {
-        "{most.service.label} the longest"
+        "Longest: {most.service.label}"
       }
     </Figure>
     <Worst/>

@@ -12,7 +12,7 @@ test "the summary agrees with the log" {
     == [misses.size.with_commas(), "6 of 7", clock.duration(worst.loss), "Bedside monitors"]
   expect tab.texts(css("#summary dd.hint")) == [
     "of 10,080 service minutes",
-    "Intensive care the longest",
+    "Longest: Intensive care",
     "{worst.service.label}, {clock.day_and_time(worst.minute)}",
     "{misses.count(it => it.system == :monitors)} min, via Microwave",
   ]

@@ -1,7 +1,7 @@
 .systems {
   --plot-height: 50px;
-  margin: 0 -18px;
-  padding: 0 18px 8px;
+  margin: 0 calc(-1 * var(--panel-inset));
+  padding: 0 var(--panel-inset) 8px;
   border-bottom: 1px solid var(--border);
   background: color-mix(in srgb, var(--page) 65%, var(--panel));
 }

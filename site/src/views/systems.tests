@@ -20,6 +20,10 @@ test "choosing a service narrows the other panels to it, until it's chosen again
 
   tab.click(css("#lane-laboratory button"))
   expect tab.screen() == before
+
+  tab.click(css("#lane-imaging button"))
+  tab.click("Stop filtering by Imaging")
+  expect tab.screen() == before
 }
 
 test "a copy that's on the way doesn't make a system any fresher" {
