@@ -20,3 +20,6 @@ button.name:hover { background: var(--muted) }
 .name[aria-expanded="true"] :global(svg) { rotate: 90deg }
 .service:has([aria-expanded="true"]) { --plot-height: 110px }
 .left-out :global(.plot) { opacity: 0.5 }
+
+.incident { margin-top: 6px; padding: 5px 10px; border-radius: 6px; background: var(--muted) }
+.incident strong { color: var(--foreground) }

@@ -2,6 +2,7 @@
 import icons { Icon }
 import ../dashboard
 import ../failure
+import ../invented/incidents
 import ../rules/clock
 import ../rules/exposure { Reading, Track }
 import ../rules/network { Link }
@@ -25,6 +26,7 @@ pub view Lanes() {
     </div>
     for track in dashboard.tracks key track.service { <ServiceLane track={track}/> }
     <Scrubber/>
+    <IncidentNotes/>
   </section>
 }
 
@@ -83,5 +85,17 @@ view Verdict(score: Score) {
     <span class="missed badge success">"met"</span>
   } else {
     <span class="missed badge danger">"{score.missed.with_commas()} min"</span>
+  }
+}
+
+view IncidentNotes() {
+  live span = dashboard.span
+
+  for incident in dashboard.week.incidents
+      if incident.from < @span.to and @span.from < incident.to {
+    <p class="incident hint">
+      <strong>"{incident.story.title}, {clock.stretch(incident.from, incident.to)}. "</strong>
+      {incidents.explain(incident.story)}
+    </p>
   }
 }

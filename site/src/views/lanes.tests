@@ -56,3 +56,10 @@ test "dragging across a lane zooms to that stretch on release" {
   tab.pointer_up()
   expect text(tab, "#span") == "Fri 12:00 to 15:00" and tab.count(css(".marquee")) == 0
 }
+
+test "the incidents in the span are explained under the lanes" {
+  tab = open_tab("/")
+  expect text(tab, ".incident").starts_with("Storm, Fri 12:") and tab.count(css(".incident")) == 1
+  tab.click("Earlier")
+  expect tab.count(css(".incident")) == 0
+}
