@@ -15,3 +15,19 @@ test "the page fits a phone, a tablet and a laptop" {
     expect not tab.overflows_horizontally(css("html"))
   }
 }
+
+test "the week's first and last half hours can be shown" {
+  for address in [
+    "/?from=0&to=30&at=0&service=billing", "/?from=10050&to=10080&at=10080&service=billing",
+  ] {
+    tab = open_tab(address)
+    tab.click("Transfer log")
+    expect tab.is_visible("of 30 service minutes") and tab.count(css(".readout")) == 10
+    expect tab.is_visible("No target was missed in this selection.")
+  }
+}
+
+test "random use breaks nothing" {
+  set_time_limit(120s)
+  open_tab("/").run_random_steps(150)
+}

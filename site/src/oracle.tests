@@ -7,7 +7,7 @@ import ./rules/transfers { Transfer }
 pub const friday = 4 * 1440
 pub const saturday = 5 * 1440
 
-pub data Exposed { service: Service, minute: Int, loss: Int, system: System }
+pub data Exposed { service: Service, minute: Int, loss: Int, system: System, next_oldest: Int }
 
 // Returns each service's loss in each minute. No invented outage is as long as the margin here.
 pub fn losses(week: Int, from: Int, to: Int) -> List<Exposed> {
@@ -18,8 +18,9 @@ pub fn losses(week: Int, from: Int, to: Int) -> List<Exposed> {
   for minute in from..to {
     ages = logs.map(own => age(own, minute))
     for service in Service.all {
-      system = service.systems().sorted_by(it => -ages[Int(it)])[0]
-      found.push(Exposed { service, minute, loss: ages[Int(system)], system })
+      by_age = service.systems().sorted_by(it => -ages[Int(it)])
+      (system, next_oldest) = (by_age[0], ages[Int(by_age[1])])
+      found.push(Exposed { service, minute, loss: ages[Int(system)], system, next_oldest })
     }
   }
 

@@ -35,3 +35,10 @@ test "the nightly backups slow the VPN to a quarter" {
   expect finish_time(:vpn, 0, 500, []) == 5
   expect finish_time(:vpn, 60, 500, []) == 80
 }
+
+test "a system takes at most one copy in a minute, in every week" {
+  for number in 1..=52 {
+    log = invent_week(number).log
+    expect Set.of(log.map(sent => (sent.system, sent.taken))).size == log.size
+  }
+}

@@ -24,3 +24,10 @@ test "a missed target stays listed when its system is out of view" {
   tab.click("Microwave")
   expect text(tab, "#details td") == before
 }
+
+test "a narrower span doesn't leave the table on a page that has gone" {
+  tab = open_tab("/?from=0&to=10080")
+  tab.click(css("#details nav button", text: "3"))
+  tab.click("Upgrade")
+  expect text(tab, "#details td").contains("Emergency | Patient index")
+}

@@ -53,3 +53,23 @@ test "a click picks a day, an incident or the whole week" {
   tab.click("Whole week")
   expect text(tab, "#span") == "Mon 00:00 to Sun 24:00"
 }
+
+test "a second finger takes over the brush from the first" {
+  tab = open_tab("/")
+  tab.finger_down(week_chart(), 600.0, -1.0)
+  tab.finger_move(week_chart(), 1200.0, -1.0)
+  tab.finger_down(week_chart(), 3000.0, -1.0, finger: 2)
+  tab.finger_move(week_chart(), 1500.0, -1.0)
+  tab.finger_up()
+  expect text(tab, "#span") == "Fri 00:00 to 24:00"
+  tab.finger_move(week_chart(), 3600.0, -1.0, finger: 2)
+  tab.finger_up(finger: 2)
+  expect text(tab, "#span") == "Wed 02:00 to 12:00"
+}
+
+test "the week's chart has a lane's sawtooth, scaled by that service's target" {
+  tab = open_tab("/?service=laboratory")
+  outline = tab.attribute(css("#lane-laboratory .outline"), "d")
+  expect tab.attribute(css("#week-chart .outline"), "d") == outline
+  expect tab.attribute(css("#week-chart g:first-child"), "transform") == "scale(1 {1.0 / 60.0})"
+}

@@ -7,7 +7,7 @@
 }
 
 svg { position: absolute; inset: 0; width: 100%; height: 100%; will-change: transform }
-path, line { vector-effect: non-scaling-stroke; stroke-linejoin: round }
+path, line { vector-effect: non-scaling-stroke; stroke-linejoin: round; pointer-events: none }
 
 .outline { fill: var(--calm-fill); stroke: var(--calm-line); stroke-width: 0.8 }
 .excess { fill: var(--link); fill-opacity: 0.82; stroke: var(--link) }

@@ -45,3 +45,13 @@ test "a system can be hidden by typing its name" {
   tab.click(role(:option, "Lab results"))
   expect not tab.is_visible("Hide Lab results")
 }
+
+test "a minute isn't won back by fixing one system if another is late too" {
+  tab = open_tab("/?from=8640&to=10080&service=intensive_care")
+  misses = oracle.misses(4, 8640, 10_080).filter(it => it.service == :intensive_care)
+  alone = misses.filter(it => it.next_oldest <= 20)
+  expect 0 < alone.size < misses.size
+  names = tab.texts(css("#ranking td:nth-child(1)"))
+  expect tab.texts(css("#ranking td:nth-child(3)"))
+    == names.map(name => "{alone.count(it => it.system.label == name)}")
+}
