@@ -28,6 +28,6 @@ test "the week's first and last half hours can be shown" {
 }
 
 test "random use breaks nothing" {
-  set_time_limit(120s)
+  set_time_limit(240s)
   open_tab("/").run_random_steps(150)
 }

@@ -43,7 +43,7 @@ fn miss_at(reading: Reading, service: Service) -> Miss {
 pub fn rank(misses: [Miss]) -> List<Blame> {
   claim result.sum(blame => blame.minutes) == misses.size
   claim every blame in result {
-    blame.minutes == misses.count(miss => miss.system == blame.system)
+    0 < blame.minutes and blame.minutes == misses.count(miss => miss.system == blame.system)
   }
 
   claim every miss in misses { result.any(blame => blame.system == miss.system) }

@@ -24,7 +24,9 @@ fn bar(misses: [Miss], hidden: [System]) -> Bar {
   claim result.total() == misses.size
 
   var in_view = List.filled(Link.all.size, 0), out_of_view = 0
-  for miss in misses {
+  for done, miss in misses {
+    invariant in_view.sum() + out_of_view == done
+
     if hidden.has(miss.system) { out_of_view += 1 } else { in_view[Int(miss.system.link)] += 1 }
   }
 

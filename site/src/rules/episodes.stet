@@ -11,6 +11,9 @@ pub fn join(misses: [Miss]) -> List<Episode> {
 
   var episodes = List<Episode>(), start = 0
   for position, miss in misses {
+    invariant episodes.sum(episode => episode.minutes) == start
+    invariant start <= position and (position < misses.size or start == position)
+
     if misses.get(position + 1) is some(next) and follows(next, miss) { continue }
     episodes.push(episode_of(misses[start..position + 1]))
     start = position + 1

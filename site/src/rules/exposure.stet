@@ -33,6 +33,9 @@ pub spec fn is_true(reading: Reading, service: Service, log: [Transfer]) -> Bool
 pub fn measure(log: [Transfer], service: Service, minutes: Size) -> Track {
   claim result.service == service and result.readings.size == minutes
   claim every reading in result.readings { is_true(reading, service, log) }
+  claim every reading in result.readings {
+    (reading.late_systems > 0) == (reading.loss > service.target)
+  }
 
   systems = service.systems()
   points = systems.map(system => restore_points(log, system, minutes))

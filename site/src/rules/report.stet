@@ -75,5 +75,5 @@ pub proof fn hiding_makes_nothing_safer(tracks: [Track], filter: Filter, hidden:
   spec before = report(tracks, filter)
   spec after = report(tracks, Filter { ..filter, hidden })
   claim after.scores == before.scores
-  claim after.misses.size == before.misses.size
+  claim after.misses == before.misses
 }
