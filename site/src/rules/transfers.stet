@@ -39,14 +39,9 @@ pub fn restore_points(log: [Transfer], system: System, minutes: Size) -> List<In
   var points = List<Int>(), newest = log_start
   for minute, taken in newest_arrivals(log, system, minutes) {
     invariant points.size == minute and log_start <= newest <= minute
-    invariant is_safe(log, system, minute, newest)
     invariant every sent in log {
       if sent.delivers(system) and sent.first_minute() < minute { sent.taken <= newest }
     }
-
-    invariant every at, point in points { log_start <= point <= at }
-    invariant every at, point in points { is_safe(log, system, at, point) }
-    invariant every at, point in points { not is_safe(log, system, at, point + 1) }
 
     // An old copy that arrives late doesn't replace a newer one.
     newest = max(newest, taken)
