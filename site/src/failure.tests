@@ -65,3 +65,14 @@ test "a replay stops when the span changes" {
   wait(100ms)
   expect tab.is_visible("Replay") and moment(tab).starts_with("Wed")
 }
+
+test "the cursor's dot is as high as the loss" {
+  tab = open_tab("/?at={friday + 900}")
+  loss = oracle.losses(4, friday + 900, friday + 901)[0].loss
+  box = tab.attribute(lane_chart("intensive_care"), "viewBox") else ""
+  top = box.words().list()[3].to_float() else panic("a viewBox has numbers")
+
+  // The browser keeps six digits of a length.
+  percent = (F64(loss) * 1_000_000.0 / top).round() / 10_000.0
+  expect tab.attribute(css("#lane-intensive_care .cursor span"), "style") == "bottom: {percent}%;"
+}

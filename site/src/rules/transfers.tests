@@ -23,3 +23,8 @@ test "a system with no copies of its own is as old as the log" {
   expect restore_points([records(0, 0)], :blood, 2) == [log_start, log_start]
   expect restore_points([], :blood, 1) == [log_start]
 }
+
+test "a copy is on its way from the minute it's taken until the one it arrives in" {
+  expect [0, 1, 3, 4].map(minute => records(1, 4).is_in_flight(minute))
+    == [false, true, true, false]
+}

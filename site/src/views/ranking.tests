@@ -55,3 +55,10 @@ test "a minute isn't won back by fixing one system if another is late too" {
   expect tab.texts(css("#ranking td:nth-child(3)"))
     == names.map(name => "{alone.count(it => it.system.label == name)}")
 }
+
+test "a system's bar is to scale with the longest" {
+  tab = open_tab("/?from=8640&to=10080&service=intensive_care")
+  minutes = tab.texts(css("#ranking td:nth-child(2)")).filter_map(cell => cell.to_int())
+  expect tab.attribute(css("#ranking tr:nth-child(2) .bar"), "style")
+    == "width: {minutes[1] * 100 / minutes[0]}%;"
+}

@@ -51,3 +51,9 @@ test "a hidden system loses its lane, and still holds its service back" {
   expect text(tab, "#still-counted") == "Out of view, and still counted: Surgery schedule"
   expect text(tab, "#lane-surgery") == before
 }
+
+test "each system has its own sawtooth" {
+  tab = open_tab("/?service=surgery")
+  expect tab.count(css("#lane-schedule .excess.via-microwave")) == 1
+  expect tab.count(css("#lane-blood .excess.via-microwave")) == 0
+}
