@@ -87,8 +87,9 @@ html, body { background: var(--page); font-variant-numeric: tabular-nums }
 /* On a phone, a lane's chart goes under its words, and gets the whole width. */
 @media (width < 720px) {
   :root { --panel-inset: 14px }
-  .lane { grid-template-columns: minmax(0, 1fr) 146px; gap: 4px 6px; padding-top: 8px }
+  .lane { grid-template-columns: minmax(0, 1fr) 128px; gap: 4px 6px; padding-top: 8px }
   .lane > :nth-child(2) { grid-area: 2 / 1 / 3 / 3 }
+  .lane small { font-size: 11px; white-space: nowrap }
   .lane > :nth-child(3) { text-align: right }
   .lane > .name { grid-template-columns: auto 1fr; justify-items: start }
 }

@@ -43,6 +43,7 @@ view Incidents() {
 view WeekChart() {
   var cursor: Literal = "crosshair"
   live peak = dashboard.tracks
+      .filter(track => dashboard.filter.includes(track.service))
       .map(track => track.peak(whole_week) * 100 / track.service.target)
       .max()
     else 100

@@ -91,7 +91,7 @@ view OutOfView() {
   live matches = System.all.filter(system => text_search.contains(system.label, @search))
 
   <div class="out-of-view">
-    if not dashboard.hidden.is_empty() {
+    if dashboard.figures.out_of_view > 0 {
       <p id="out-of-view" role="status">
         <span class="swatch hatched"></span>
         <strong>"{dashboard.figures.out_of_view.with_commas()} min out of view."</strong>
