@@ -17,6 +17,9 @@ pub type Track { pub readonly service: Service, pub readonly readings: List<Read
 pub fn Track.misses(self, reading: Reading) -> Bool { reading.loss > @service.target }
 
 pub fn Track.peak(self, span: Span) -> Int {
+  claim every minute in span.from..span.to { @readings[minute].loss <= result }
+  claim any minute in span.from..span.to { @readings[minute].loss == result }
+
   @readings[span.from..span.to].max_by(it => it.loss)?.loss else panic("a span is never empty")
 }
 
@@ -29,10 +32,21 @@ pub spec fn is_true(reading: Reading, service: Service, log: [Transfer]) -> Bool
     and not is_safe(log, reading.stalest, reading.minute, point + 1)
 }
 
+// Each system that the service lists before its stalest is fresher, so a tie goes to the first.
+pub spec fn blames_first(reading: Reading, service: Service, log: [Transfer]) -> Bool {
+  systems = service.systems()
+  any position, system in systems {
+    system == reading.stalest and every earlier in 0..position {
+      is_safe(log, systems[earlier], reading.minute, reading.minute - reading.loss + 1)
+    }
+  }
+}
+
 // This takes no filter, so nothing that's done to the view can change a reading.
 pub fn measure(log: [Transfer], service: Service, minutes: Size) -> Track {
   claim result.service == service and result.readings.size == minutes
   claim every reading in result.readings { is_true(reading, service, log) }
+  claim every reading in result.readings { blames_first(reading, service, log) }
   claim every reading in result.readings {
     (reading.late_systems > 0) == (reading.loss > service.target)
   }
@@ -57,11 +71,36 @@ pub fn system_readings(
   target: Int,
   minutes: Size,
 ) -> List<Reading> {
+  claim result.size == minutes
+  claim every minute, reading in result { reading.minute == minute and reading.stalest == system }
+  claim every minute, reading in result {
+    is_safe(log, system, minute, minute - reading.loss)
+      and not is_safe(log, system, minute, minute - reading.loss + 1)
+  }
+
   points = restore_points(log, system, minutes)
   List.filled_by(minutes, minute => {
     loss = minute - points[minute]
     Reading { minute, loss, stalest: system, late_systems: Int(loss > target) }
   })
+}
+
+// An opened service's lanes agree with its own: none is higher, and its stalest system's is as
+// high.
+pub proof fn loss_is_the_highest_age(
+  log: [Transfer],
+  service: Service,
+  system: System,
+  minutes: Size,
+) {
+  require service.systems().has(system)
+
+  spec ages = system_readings(log, system, service.target, minutes)
+  spec losses = measure(log, service, minutes).readings
+  claim every minute, reading in losses { ages[minute].loss <= reading.loss }
+  claim every minute, reading in losses {
+    if reading.stalest == system { ages[minute].loss == reading.loss }
+  }
 }
 
 fn first_oldest(ages: [Int]) -> Int {

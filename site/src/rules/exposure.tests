@@ -24,6 +24,11 @@ test "a tie goes to the system that the service lists first" {
   expect measure(log, :emergency, 1).readings[0].stalest == :records
 }
 
+test "a system's readings come from its own copies alone" {
+  ages = system_readings(samples.log(), :records, 20, samples.minutes).map(it => it.loss)
+  expect [20, 21, 49, 69, 70].map(minute => ages[minute]) == [0, 1, 29, 49, 0]
+}
+
 type Few = Int where 0 <= it <= 12
 type Position = Int where 0 <= it < 3
 

@@ -33,7 +33,7 @@ pub view Systems(track: Track) {
 view SystemLane(system: System, track: Track) {
   live target = track.service.target
   live log = dashboard.week.log.filter(sent => sent.system == system)
-  live readings = exposure.system_readings(@log, system, @target, clock.week)
+  live readings = exposure.system_readings(dashboard.week.log, system, @target, clock.week)
   live shape = sawtooth.draw(@readings, @target)
   live age = @readings[failure.minute].loss
   live in_flight = @log.count(sent => sent.is_in_flight(failure.minute))
