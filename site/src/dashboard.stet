@@ -19,7 +19,7 @@ pub var focus = @opened.filter.service
 pub var hidden = @opened.filter.hidden
 
 pub live week = replication.invent_week(@week_number)
-pub live tracks = Service.all.map(service => exposure.measure(@week.log, service, clock.week))
+pub live tracks = exposure.measure_all(@week.log, clock.week)
 pub live shapes = @tracks.map(track => sawtooth.draw(track.readings, track.service.target))
 
 pub live filter = Filter {

@@ -17,9 +17,35 @@ pub spec fn minutes_due_to(system: System, track: Track, period: Period) -> Int 
   )
 }
 
+// The miss is one of the period's minutes over target, and says just what that minute's reading
+// does.
+pub spec fn is_miss_of(miss: Miss, track: Track, period: Period) -> Bool {
+  reading = track.readings.get(miss.minute) else return false
+  miss.service == track.service
+    and period.has(miss.minute)
+    and reading.loss > track.service.target
+    and miss.loss == reading.loss
+    and miss.system == reading.stalest
+    and miss.is_alone == (reading.late_systems == 1)
+}
+
+spec fn comes_before(miss: Miss, other: Miss) -> Bool {
+  Int(miss.service) < Int(other.service)
+    or (miss.service == other.service and miss.minute < other.minute)
+}
+
+// By service and then by minute, with no ties, so a service's minute can appear only once.
+pub spec fn is_in_order(misses: [Miss]) -> Bool {
+  every later in 0..misses.size {
+    every earlier in 0..later { comes_before(misses[earlier], misses[later]) }
+  }
+}
+
 pub fn misses_in(track: Track, period: Period) -> List<Miss> {
   spec over = track.readings.filter(it => period.has(it.minute) and it.loss > track.service.target)
   claim result == over.map(reading => miss_at(reading, track.service))
+  claim every miss: Miss { result.has(miss) == is_miss_of(miss, track, period) }
+  claim is_in_order(result)
   claim every system: System {
     result.count(miss => miss.system == system) == minutes_due_to(system, track, period)
   }

@@ -64,6 +64,19 @@ pub fn measure(log: [Transfer], service: Service, minutes: Size) -> Track {
   Track { service, readings }
 }
 
+// Each service has exactly one track, so none can be counted twice or left out.
+pub spec fn has_each_service(tracks: [Track]) -> Bool {
+  tracks.size == Service.all.size
+    and every position, track in tracks { Int(track.service) == position }
+}
+
+pub fn measure_all(log: [Transfer], minutes: Size) -> List<Track> {
+  claim has_each_service(result)
+  claim every track in result { track == measure(log, track.service, minutes) }
+
+  Service.all.map(service => measure(log, service, minutes))
+}
+
 // The readings that a service would have if it relied on this system alone.
 pub fn system_readings(
   log: [Transfer],

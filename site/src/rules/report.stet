@@ -1,7 +1,7 @@
 // What the dashboard shows for a filter, and the fourth rule: filtering a system out of view never
 // makes a service look safer.
-import ./blame { Blame, Miss, misses_in, rank }
-import ./exposure { Track }
+import ./blame { Blame, Miss, is_in_order, is_miss_of, misses_in, rank }
+import ./exposure { Track, has_each_service }
 import ./network { Service, System }
 import ./period { Period }
 import ./scores { Score, score }
@@ -9,7 +9,11 @@ import ./scores { Score, score }
 // With no `service`, they're all included.
 pub data Filter { period: Period = Period {}, service: Service? = none, hidden: List<System> = [] }
 
-pub fn Filter.includes(self, service: Service) -> Bool { @service is none or @service == service }
+pub fn Filter.includes(self, service: Service) -> Bool {
+  claim result == if @service is some(chosen) { chosen == service } else { true }
+
+  @service is none or @service == service
+}
 
 // Every service has a score, and the rest is about the services that the filter includes. A hidden
 // system's minutes leave the ranking for `out_of_view`, and nothing else changes.
@@ -25,8 +29,14 @@ spec fn minutes_due_to(system: System, track: Track, filter: Filter) -> Int {
   }
 }
 
+spec fn is_selected(miss: Miss, tracks: [Track], filter: Filter) -> Bool {
+  filter.includes(miss.service) and any track in tracks { is_miss_of(miss, track, filter.period) }
+}
+
 pub fn report(tracks: [Track], filter: Filter) -> Report {
   claim result.scores == tracks.map(track => score(track, filter.period))
+  claim every miss: Miss { result.misses.has(miss) == is_selected(miss, tracks, filter) }
+  claim if has_each_service(tracks) { is_in_order(result.misses) }
   claim result.misses.size
     == result.scores.sum(it => if filter.includes(it.service) { it.missed } else { 0 })
   claim result.ranking.sum(it => it.minutes) + result.out_of_view == result.misses.size
@@ -52,6 +62,8 @@ pub fn report(tracks: [Track], filter: Filter) -> Report {
 }
 
 pub fn find_misses(tracks: [Track], filter: Filter) -> List<Miss> {
+  claim every miss: Miss { result.has(miss) == is_selected(miss, tracks, filter) }
+  claim if has_each_service(tracks) { is_in_order(result) }
   claim result.size == tracks.sum(track => if filter.includes(track.service) {
     score(track, filter.period).missed
   } else {

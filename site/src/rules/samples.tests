@@ -9,7 +9,7 @@
 //   Intensive care (20)   31 to 49, monitors (19)   50 to 69, records (20)
 //   Emergency (30)        51 to 69, records (19)
 //   Surgery (45)          66 to 69, records (4)     106 to 109, blood (4)
-import ./exposure { Track, measure }
+import ./exposure { Track, measure, measure_all }
 import ./network { Service, System }
 import ./transfers { Transfer }
 
@@ -37,4 +37,4 @@ pub fn log() -> List<Transfer> {
 
 pub fn track(service: Service) -> Track { measure(log(), service, minutes) }
 
-pub fn tracks() -> List<Track> { Service.all.map(track) }
+pub fn tracks() -> List<Track> { measure_all(log(), minutes) }
