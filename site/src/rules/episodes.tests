@@ -10,6 +10,13 @@ test "an episode goes on when the stalest system changes, and ends at a gap" {
   expect episodes[0].systems == [:records, :monitors]
 }
 
+test "a single minute that meets the target ends an episode" {
+  miss = Miss { service: :surgery, minute: 7, loss: 50, system: :blood, is_alone: true }
+  expect join([miss, Miss { ..miss, minute: 9 }]).map(it => (it.from, it.minutes))
+    == [(7, 1), (9, 1)]
+  expect join([]).is_empty()
+}
+
 test "one service's episode doesn't run on into another's" {
   miss = Miss { service: :surgery, minute: 7, loss: 50, system: :blood, is_alone: true }
   expect join([miss, Miss { ..miss, service: :pharmacy, minute: 8 }]).size == 2
