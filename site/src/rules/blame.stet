@@ -10,10 +10,24 @@ pub data Miss { service: Service, minute: Int, loss: Int, system: System, is_alo
 
 pub data Blame { system: System, minutes: Int }
 
+pub spec fn minutes_over(track: Track, period: Period) -> Int {
+  track.readings.count(it => period.has(it.minute) and it.loss > track.service.target)
+}
+
 // The minutes in which a service was over target, and `system` was its stalest.
 pub spec fn minutes_due_to(system: System, track: Track, period: Period) -> Int {
   track.readings.count(
     it => period.has(it.minute) and it.loss > track.service.target and it.stalest == system
+  )
+}
+
+// Those of them in which no other system was late.
+pub spec fn minutes_due_only_to(system: System, track: Track, period: Period) -> Int {
+  track.readings.count(
+    it => period.has(it.minute)
+      and it.loss > track.service.target
+      and it.stalest == system
+      and it.late_systems == 1
   )
 }
 
@@ -48,6 +62,11 @@ pub fn misses_in(track: Track, period: Period) -> List<Miss> {
   claim is_in_order(result)
   claim every system: System {
     result.count(miss => miss.system == system) == minutes_due_to(system, track, period)
+  }
+
+  claim every system: System {
+    result.count(miss => miss.system == system and miss.is_alone)
+      == minutes_due_only_to(system, track, period)
   }
 
   var misses = List<Miss>()

@@ -42,6 +42,11 @@ pub spec fn blames_first(reading: Reading, service: Service, log: [Transfer]) ->
   }
 }
 
+// A failure at `minute` would lose more of the system's work than `target` allows.
+pub spec fn is_late(log: [Transfer], system: System, minute: Int, target: Int) -> Bool {
+  not is_safe(log, system, minute, minute - target)
+}
+
 // This takes no filter, so nothing that's done to the view can change a reading.
 pub fn measure(log: [Transfer], service: Service, minutes: Size) -> Track {
   claim result.service == service and result.readings.size == minutes
@@ -49,6 +54,11 @@ pub fn measure(log: [Transfer], service: Service, minutes: Size) -> Track {
   claim every reading in result.readings { blames_first(reading, service, log) }
   claim every reading in result.readings {
     (reading.late_systems > 0) == (reading.loss > service.target)
+  }
+
+  claim every reading in result.readings {
+    reading.late_systems
+      == service.systems().count(system => is_late(log, system, reading.minute, service.target))
   }
 
   systems = service.systems()

@@ -40,6 +40,9 @@ pub table Service | label: Str       | target: Int {
 // If two of a service's systems are equally stale, the one that's listed first takes the blame.
 pub fn Service.systems(self) -> List<System> {
   claim result.size > 0
+  claim every later, system in result {
+    every earlier in 0..later { result[earlier] != system }
+  }
 
   match self {
     :intensive_care => [:monitors, :records, :orders]

@@ -21,9 +21,30 @@ pub data Report { scores: List<Score>, misses: List<Miss>, ranking: List<Blame>,
 
 pub fn Report.counts_nothing(self) -> Bool { @scores.all(it => it.counted == 0) }
 
+// The minutes that fixing only this system would win back, as repairs.stet proves.
+pub fn Report.alone(self, system: System) -> Int {
+  @misses.count(miss => miss.system == system and miss.is_alone)
+}
+
+pub spec fn total_missed(tracks: [Track], filter: Filter) -> Int {
+  tracks.sum(track => if filter.includes(track.service) {
+    blame.minutes_over(track, filter.period)
+  } else {
+    0
+  })
+}
+
 spec fn minutes_due_to(system: System, track: Track, filter: Filter) -> Int {
   if filter.includes(track.service) {
     blame.minutes_due_to(system, track, filter.period)
+  } else {
+    0
+  }
+}
+
+pub spec fn minutes_due_only_to(system: System, track: Track, filter: Filter) -> Int {
+  if filter.includes(track.service) {
+    blame.minutes_due_only_to(system, track, filter.period)
   } else {
     0
   }
@@ -39,6 +60,7 @@ pub fn report(tracks: [Track], filter: Filter) -> Report {
   claim if has_each_service(tracks) { is_in_order(result.misses) }
   claim result.misses.size
     == result.scores.sum(it => if filter.includes(it.service) { it.missed } else { 0 })
+  claim result.misses.size == total_missed(tracks, filter)
   claim result.ranking.sum(it => it.minutes) + result.out_of_view == result.misses.size
   claim every it in result.ranking {
     it.minutes == tracks.sum(track => minutes_due_to(it.system, track, filter))
@@ -50,6 +72,10 @@ pub fn report(tracks: [Track], filter: Filter) -> Report {
 
   claim every i in 1..result.ranking.size {
     result.ranking[i - 1].minutes >= result.ranking[i].minutes
+  }
+
+  claim every system: System {
+    result.alone(system) == tracks.sum(track => minutes_due_only_to(system, track, filter))
   }
 
   misses = find_misses(tracks, filter)
@@ -64,6 +90,7 @@ pub fn report(tracks: [Track], filter: Filter) -> Report {
 pub fn find_misses(tracks: [Track], filter: Filter) -> List<Miss> {
   claim every miss: Miss { result.has(miss) == is_selected(miss, tracks, filter) }
   claim if has_each_service(tracks) { is_in_order(result) }
+  claim result.size == total_missed(tracks, filter)
   claim result.size == tracks.sum(track => if filter.includes(track.service) {
     score(track, filter.period).missed
   } else {
@@ -73,6 +100,11 @@ pub fn find_misses(tracks: [Track], filter: Filter) -> List<Miss> {
   claim every system: System {
     result.count(miss => miss.system == system)
       == tracks.sum(track => minutes_due_to(system, track, filter))
+  }
+
+  claim every system: System {
+    result.count(miss => miss.system == system and miss.is_alone)
+      == tracks.sum(track => minutes_due_only_to(system, track, filter))
   }
 
   var misses = List<Miss>()

@@ -19,7 +19,7 @@ const columns = [
 ]
 
 fn standing(of: Blame) -> Standing {
-  alone = dashboard.figures.misses.count(miss => miss.system == of.system and miss.is_alone)
+  alone = dashboard.figures.alone(of.system)
   Standing { system: of.system, name: of.system.label, minutes: of.minutes, alone }
 }
 
