@@ -22,6 +22,11 @@ pub fn for_hour(hour: Hour, misses: [Miss], hidden: [System]) -> Bar {
 
 fn bar(misses: [Miss], hidden: [System]) -> Bar {
   claim result.total() == misses.size
+  claim result.out_of_view == misses.count(miss => hidden.has(miss.system))
+  claim every link: Link {
+    result.in_view.get(Int(link))
+      == misses.count(miss => miss.system.link == link and not hidden.has(miss.system))
+  }
 
   var in_view = List.filled(Link.all.size, 0), out_of_view = 0
   for done, miss in misses {

@@ -120,4 +120,7 @@ pub proof fn hiding_makes_nothing_safer(tracks: [Track], filter: Filter, hidden:
   spec after = report(tracks, Filter { ..filter, hidden })
   claim after.scores == before.scores
   claim after.misses == before.misses
+
+  // The chart of hours calls this by itself.
+  claim find_misses(tracks, Filter { ..filter, hidden }) == find_misses(tracks, filter)
 }

@@ -32,6 +32,18 @@ pub data Worst { service: Service, reading: Reading }
 
 // Returns the loss that's the largest multiple of its service's target.
 pub fn worst_of(scores: [Score]) -> Worst? {
+  claim (result is none) == every it in scores { it.worst is none }
+  claim if result is some(worst) {
+    any it in scores { it.service == worst.service and it.worst == worst.reading }
+  }
+
+  // This compares the multiples exactly, so new targets can't make the rounding below pick another.
+  claim every it in scores {
+    if result is some(worst) and it.worst is some(peak) {
+      peak.loss * worst.service.target <= worst.reading.loss * it.service.target
+    }
+  }
+
   peaks = scores.filter_map(it => it.worst.map(reading => Worst { service: it.service, reading }))
   peaks.max_by(it => it.reading.loss * 1000 / it.service.target)
 }
