@@ -9,10 +9,9 @@ pub const saturday = 5 * 1440
 
 pub data Exposed { service: Service, minute: Int, loss: Int, system: System, next_oldest: Int }
 
-// Returns each service's loss in each minute. No invented outage is as long as the margin here.
+// Returns each service's loss in each minute.
 pub fn losses(week: Int, from: Int, to: Int) -> List<Exposed> {
-  log = replication.invent_week(week).log
-    .filter(sent => sent.outcome == :arrived and from - 600 <= sent.taken < to)
+  log = replication.invent_week(week).log.filter(sent => sent.taken < to)
   logs = System.all.map(system => log.filter(sent => sent.system == system))
   var found = List<Exposed>()
   for minute in from..to {
@@ -30,7 +29,7 @@ pub fn losses(week: Int, from: Int, to: Int) -> List<Exposed> {
 fn age(log: [Transfer], minute: Int) -> Int {
   var newest = -1440
   for sent in log {
-    if sent.ended <= minute { newest = max(newest, sent.taken) }
+    if sent.outcome == :arrived and sent.ended <= minute { newest = max(newest, sent.taken) }
   }
 
   minute - newest
@@ -38,4 +37,41 @@ fn age(log: [Transfer], minute: Int) -> Int {
 
 pub fn misses(week: Int, from: Int, to: Int) -> List<Exposed> {
   losses(week, from, to).filter(it => it.loss > it.service.target)
+}
+
+// What a person has chosen to look at.
+pub data Selection {
+  week: Int,
+  from: Int,
+  to: Int,
+  hours: List<Int> = [],
+  service: Service? = none,
+  hidden: List<System> = [],
+}
+
+pub fn Selection.services(self) -> List<Service> {
+  Service.all.filter(it => it == (@service else it))
+}
+
+pub fn Selection.has_hour_of(self, minute: Int) -> Bool {
+  @hours.is_empty() or @hours.has(minute / 60 % 24)
+}
+
+// Returns each system that's behind a miss and its minutes, with the most first.
+pub fn ranking(missed: [Exposed]) -> List<(System, Int)> {
+  counts = System.all.map(system => (system, missed.count(it => it.system == system)))
+  counts.filter(it => it.1 > 0).sorted_by(it => -it.1)
+}
+
+// A stretch begins at each miss that has none in the minute before it.
+pub fn stretches(missed: [Exposed]) -> List<List<Exposed>> {
+  by_minute = Map.of(missed, it => ((it.service, it.minute), it))
+  missed.filter(it => not by_minute.has((it.service, it.minute - 1))).map(first => {
+    var stretch = List<Exposed>()
+    while by_minute.get((first.service, first.minute + stretch.size)) is some(next) {
+      stretch.push(next)
+    }
+
+    stretch
+  })
 }

@@ -11,9 +11,7 @@ fn shown(tab: BrowserTab) -> List<Text> {
 }
 
 fn expected(from: Int, to: Int) -> List<Text> {
-  misses = oracle.misses(4, from, to)
-  counts = System.all.map(system => (system, misses.count(it => it.system == system)))
-  counts.filter(it => it.1 > 0).sorted_by(it => -it.1).map(it => "{it.0.label} {it.1}")
+  oracle.ranking(oracle.misses(4, from, to)).map(it => "{it.0.label} {it.1}")
 }
 
 test "the ranking follows the span" {

@@ -1,0 +1,62 @@
+// The whole page against the oracle, with the week and every filter drawn at random.
+import random { Rng }
+import test_tabs { open_tab }
+import ./figure_checks { expect_figures }
+import ./oracle { Selection }
+
+with test_tabs
+
+// Most of a week is calm, and a filter changes nothing there. So this picks a missed minute, and
+// leans each filter toward its hour, its service and its system.
+fn draw_selection(edit rng: Rng) -> Selection {
+  number = 1 + rng.below(52)
+  day = rng.below(7) * clock.day
+  in_day = oracle.losses(number, day, day + clock.day)
+  miss =
+    rng.choice(in_day.filter(it => it.loss > it.service.target)) else in_day[rng.below(in_day.size)]
+
+  length = min(30 + rng.below([30, 300, 1500, 15_000][rng.below(4)]), clock.week)
+  from = (miss.minute - rng.below(length)).clamp(0, clock.week - length)
+  var chosen = Selection { week: number, from, to: from + length }
+  if rng.chance(0.5) {
+    for hour in 0..24 {
+      if rng.chance(if hour == miss.minute / 60 % 24 { 0.8 } else { 0.3 }) {
+        chosen.hours.push(hour)
+      }
+    }
+  }
+
+  if rng.chance(0.6) {
+    chosen.service = if rng.chance(0.8) { miss.service } else { rng.choice(Service.all) }
+  }
+
+  for system in System.all {
+    if rng.chance(if system == miss.system { 0.7 } else { 0.3 }) { chosen.hidden.push(system) }
+  }
+
+  chosen
+}
+
+fn address_of(chosen: Selection) -> Text {
+  "/?week={chosen.week}&from={chosen.from}&to={chosen.to}"
+    + "&hours={chosen.hours.map(hour => "{hour}").join(".")}"
+    + "&service={chosen.service?.name else ""}"
+    + "&hide={chosen.hidden.map(system => system.name).join(".")}"
+}
+
+test "any selection's figures agree with the log" (seed: u32) {
+  var rng = random.new(seed)
+  chosen = draw_selection(edit rng)
+  expect_figures(open_tab(address_of(chosen)), chosen)
+}
+
+test "so do a whole week's, with every system in view and with none" {
+  chosen = Selection {
+    week: each(1, 52),
+    from: 0,
+    to: clock.week,
+    hidden: System.all[..each(0, 14)],
+  }
+
+  expect_figures(open_tab(address_of(chosen)), chosen)
+}

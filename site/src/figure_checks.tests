@@ -1,0 +1,107 @@
+// Reads the page's figures and tables back, and compares them with the oracle's for any selection.
+import test_tabs { BrowserTab, css }
+import ./gestures { text }
+import ./oracle { Exposed, Selection }
+import ./rules/clock
+import ./rules/network { Link, Service }
+
+pub fn expect_figures(tab: BrowserTab, chosen: Selection) {
+  services = chosen.services()
+  in_span = oracle.losses(chosen.week, chosen.from, chosen.to)
+  counted = in_span.filter(it => chosen.has_hour_of(it.minute))
+  at_any_hour = in_span.filter(it => services.has(it.service) and it.loss > it.service.target)
+  misses = at_any_hour.filter(it => chosen.has_hour_of(it.minute))
+
+  for service in Service.all {
+    expect_lane(tab, service, counted.filter(it => it.service == service).map(it => it.loss))
+  }
+
+  expect_summary(tab, services, counted.filter(it => services.has(it.service)), misses)
+  expect_bars(tab, misses, at_any_hour)
+  expect_ranking(tab, chosen, misses)
+  expect_stretches(tab, misses)
+}
+
+fn expect_lane(tab: BrowserTab, service: Service, losses: [Int]) {
+  missed = losses.count(loss => loss > service.target)
+  verdict = if losses.is_empty() {
+    "not counted"
+  } else if missed == 0 {
+    "met"
+  } else {
+    "{missed.with_commas()} min"
+  }
+
+  peak = losses.max().map(loss => " · peak {clock.duration(loss)}") else ""
+  expect text(tab, "#lane-{service.name} .missed") == verdict
+  expect text(tab, "#lane-{service.name} .name small")
+    == "Target {clock.duration(service.target)}{peak}"
+}
+
+fn expect_summary(tab: BrowserTab, services: [Service], counted: [Exposed], misses: [Exposed]) {
+  missing = services
+    .filter(service => misses.any(it => it.service == service))
+    .sorted_by(service => -misses.count(it => it.service == service))
+
+  // Every target divides 720, so this rounds nothing.
+  worst = counted.min_by(it => (-it.loss * 720 / it.service.target, Int(it.service), it.minute))
+  ranking = oracle.ranking(misses)
+  expect tab.texts(css("#summary dd")) == [
+    misses.size.with_commas(),
+    "of {counted.size.with_commas()} service minutes",
+    "{missing.size} of {services.size}",
+    missing.first().map(it => "Longest: {it.label}") else "",
+    worst.map(it => clock.duration(it.loss)) else "None",
+    worst.map(it => "{it.service.label}, {clock.day_and_time(it.minute)}")
+      else "No minute is counted",
+    ranking.first().map(it => "{it.0.label}") else "None",
+    ranking.first().map(it => "{it.1.with_commas()} min, via {it.0.link.label}") else "",
+  ]
+}
+
+fn expect_bars(tab: BrowserTab, misses: [Exposed], at_any_hour: [Exposed]) {
+  expect tab.texts(css("#links .minutes"))
+    == Link.all.map(link => "{misses.count(it => it.system.link == link).with_commas()} min")
+  for hour in 0..24 {
+    count = at_any_hour.count(it => it.minute / 60 % 24 == hour)
+    expect tab.name_of(css("#hour-{hour}")).ends_with(", {count} min over target")
+  }
+}
+
+fn expect_ranking(tab: BrowserTab, chosen: Selection, misses: [Exposed]) {
+  in_view = misses.filter(it => not chosen.hidden.has(it.system))
+  rows = oracle.ranking(in_view).map(((system, minutes)) => {
+    alone = misses.count(it => it.system == system and it.next_oldest <= it.service.target)
+    "{system.label} {minutes} {alone}"
+  })
+
+  expect tab.texts(css("#ranking tbody tr")) == rows
+
+  hidden = misses.size - in_view.size
+  expect text(tab, "#out-of-view strong")
+    == if hidden == 0 { "" } else { "{hidden.with_commas()} min out of view." }
+}
+
+fn expect_stretches(tab: BrowserTab, misses: [Exposed]) {
+  rows =
+    oracle.stretches(misses).sorted_by(it => (-it.size, Int(it[0].service))).map(it => row_for(it))
+  expect rows_on_every_page(tab) == rows
+}
+
+fn row_for(stretch: [Exposed]) -> Text {
+  systems = oracle.ranking(stretch).map(it => it.0.label).join(", ")
+  when = clock.stretch(stretch[0].minute, stretch[stretch.size - 1].minute + 1)
+  peak = stretch.map(it => it.loss).max() else panic("a stretch has a minute")
+  "{stretch[0].service.label} {systems} {when} {stretch.size} min {clock.duration(peak)}"
+}
+
+fn rows_on_every_page(tab: BrowserTab) -> List<Text> {
+  var rows = List<Text>(), page = 1
+  while tab.count(css("#details nav button", text: "{page}")) == 1 {
+    tab.click(css("#details nav button", text: "{page}"))
+    rows += tab.texts(css("#details tbody tr"))
+    page += 1
+  }
+
+  rows
+}
