@@ -1,6 +1,7 @@
-// The whole page against the oracle, with the week and every filter drawn at random.
-import random { Rng }
+// The whole page against the oracle, in each week, with every filter drawn at random.
+import random
 import test_tabs { open_tab }
+import ./chart_checks { expect_charts, services_shown }
 import ./figure_checks { expect_figures }
 import ./oracle { Selection }
 
@@ -8,8 +9,8 @@ with test_tabs
 
 // Most of a week is calm, and a filter changes nothing there. So this picks a missed minute, and
 // leans each filter toward its hour, its service and its system.
-fn draw_selection(edit rng: Rng) -> Selection {
-  number = 1 + rng.below(52)
+fn draw_selection(number: WeekNumber) -> Selection {
+  var rng = random.stream(number, 1)
   day = rng.below(7) * clock.day
   in_day = oracle.losses(number, day, day + clock.day)
   miss =
@@ -44,13 +45,23 @@ fn address_of(chosen: Selection) -> Text {
     + "&hide={chosen.hidden.map(system => system.name).join(".")}"
 }
 
-test "any selection's figures agree with the log" (seed: u32) {
-  var rng = random.new(seed)
-  chosen = draw_selection(edit rng)
-  expect_figures(open_tab(address_of(chosen)), chosen)
+fn expect_page(chosen: Selection) {
+  tab = open_tab(address_of(chosen))
+  expect_figures(tab, chosen)
+  expect_charts(tab, chosen)
+
+  shown = services_shown(tab)
+  for system in chosen.hidden { tab.click("Remove: {system.label}") }
+  expect services_shown(tab) == shown
 }
 
-test "so do a whole week's, with every system in view and with none" {
+test "any selection agrees with the log, and hiding changes nothing about a service" {
+  set_time_limit(120s)
+  expect_page(draw_selection(each(1..=52)))
+}
+
+test "so does a whole week, with every system in view and with none" {
+  set_time_limit(120s)
   chosen = Selection {
     week: each(1, 52),
     from: 0,
@@ -58,5 +69,5 @@ test "so do a whole week's, with every system in view and with none" {
     hidden: System.all[..each(0, 14)],
   }
 
-  expect_figures(open_tab(address_of(chosen)), chosen)
+  expect_page(chosen)
 }

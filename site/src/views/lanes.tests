@@ -1,4 +1,5 @@
 import test_tabs { css, open_tab }
+import ../chart_checks { minutes_filled }
 import ../gestures { lane_chart, start_drag, text }
 import ../oracle { friday, saturday }
 import ../rules/network { Service }
@@ -16,19 +17,6 @@ test "each lane gives its service's minutes over target, and its peak" {
     expect tab.texts(css("#lane-{service.name} .name small"))
       == ["Target {clock.duration(service.target)} · peak {clock.duration(own.max() else 0)}"]
   }
-}
-
-// Each shape in the path looks like "M10 0V-21L15 -25V0Z", which covers minutes 10 to 14.
-fn minutes_filled(path: Str) -> List<Int> {
-  var minutes = List<Int>()
-  for shape in path.split('M') {
-    (left, some(right)) = shape.cut('L') else continue
-    from = left.cut(' ').0.to_int() else panic("a shape begins with a minute")
-    to = right.cut(' ').0.to_int() else panic("a slope ends at a minute")
-    for minute in from..to { minutes.push(minute) }
-  }
-
-  minutes
 }
 
 test "a lane colors exactly the missed minutes, and has room for its peak" {
