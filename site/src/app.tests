@@ -1,4 +1,8 @@
-import test_tabs { css, open_tab }
+import test_tabs { BrowserTab, css, open_tab, wait }
+import ./bookmark
+import ./chart_checks { expect_charts }
+import ./figure_checks { expect_figures }
+import ./oracle { Selection }
 
 with test_tabs
 
@@ -27,7 +31,32 @@ test "the week's first and last half hours can be shown" {
   }
 }
 
-test "random use breaks nothing" {
-  set_time_limit(240s)
-  open_tab("/").run_random_steps(150)
+// Brings the page to rest, and returns the selection that its address then holds.
+fn settle(tab: BrowserTab) -> Selection {
+  tab.press("escape")
+  if tab.is_visible("Pause") { tab.click("Pause") }
+  tab.click("Missed targets")
+  wait(1s)
+
+  mark = bookmark.parse(tab.address().cut('?').1 else "")
+  period = mark.filter.period
+  Selection {
+    week: mark.week,
+    from: period.span.from,
+    to: period.span.to,
+    hours: period.hours.map(hour => Int(hour)),
+    service: mark.filter.service,
+    hidden: mark.filter.hidden,
+  }
+}
+
+test "random use breaks nothing, and leaves every figure and chart true" {
+  set_time_limit(480s)
+  tab = open_tab("/")
+  for _ in 0..10 {
+    tab.run_random_steps(15)
+    chosen = settle(tab)
+    expect_figures(tab, chosen, any_order: true)
+    expect_charts(tab, chosen)
+  }
 }

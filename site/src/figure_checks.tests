@@ -5,7 +5,8 @@ import ./oracle { Exposed, Selection }
 import ./rules/clock
 import ./rules/network { Link, Service }
 
-pub fn expect_figures(tab: BrowserTab, chosen: Selection) {
+// `any_order` is for a page whose tables a person may have sorted.
+pub fn expect_figures(tab: BrowserTab, chosen: Selection, any_order: Bool = false) {
   services = chosen.services()
   in_span = oracle.losses(chosen.week, chosen.from, chosen.to)
   counted = in_span.filter(it => chosen.has_hour_of(it.minute))
@@ -18,8 +19,8 @@ pub fn expect_figures(tab: BrowserTab, chosen: Selection) {
 
   expect_summary(tab, services, counted.filter(it => services.has(it.service)), misses)
   expect_bars(tab, misses, at_any_hour)
-  expect_ranking(tab, chosen, misses)
-  expect_stretches(tab, misses)
+  expect_ranking(tab, chosen, misses, any_order)
+  expect_stretches(tab, misses, any_order)
 }
 
 fn expect_lane(tab: BrowserTab, service: Service, losses: [Int]) {
@@ -68,24 +69,28 @@ fn expect_bars(tab: BrowserTab, misses: [Exposed], at_any_hour: [Exposed]) {
   }
 }
 
-fn expect_ranking(tab: BrowserTab, chosen: Selection, misses: [Exposed]) {
+fn expect_ranking(tab: BrowserTab, chosen: Selection, misses: [Exposed], any_order: Bool) {
   in_view = misses.filter(it => not chosen.hidden.has(it.system))
   rows = oracle.ranking(in_view).map(((system, minutes)) => {
     alone = misses.count(it => it.system == system and it.next_oldest <= it.service.target)
     "{system.label} {minutes} {alone}"
   })
 
-  expect tab.texts(css("#ranking tbody tr")) == rows
+  expect_rows(tab.texts(css("#ranking tbody tr")), rows, any_order)
 
   hidden = misses.size - in_view.size
   expect text(tab, "#out-of-view strong")
     == if hidden == 0 { "" } else { "{hidden.with_commas()} min out of view." }
 }
 
-fn expect_stretches(tab: BrowserTab, misses: [Exposed]) {
+fn expect_stretches(tab: BrowserTab, misses: [Exposed], any_order: Bool) {
   rows =
     oracle.stretches(misses).sorted_by(it => (-it.size, Int(it[0].service))).map(it => row_for(it))
-  expect rows_on_every_page(tab) == rows
+  expect_rows(rows_on_every_page(tab), rows, any_order)
+}
+
+fn expect_rows(shown: [Text], expected: [Text], any_order: Bool) {
+  if any_order { expect shown.sorted() == expected.sorted() } else { expect shown == expected }
 }
 
 fn row_for(stretch: [Exposed]) -> Text {
