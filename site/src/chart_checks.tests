@@ -30,7 +30,9 @@ fn expect_plot(tab: BrowserTab, name: Str, losses: [Exposed]) {
       == losses.filter(it => it.loss > target and it.system.link == link).map(it => it.minute)
   }
 
-  box = (tab.attribute(lane_chart(name), "viewBox") else "").words().list().filter_map(it => it.to_float())
+  box = (tab.attribute(lane_chart(name), "viewBox") else "").words()
+    .list()
+    .filter_map(it => it.to_float())
   expect (box[0], box[1], box[2]) == (F64(from), -box[3], F64(losses.size))
   expect losses.all(it => F64(max(it.loss, target)) < box[3])
   expect tab.attribute(css("#lane-{name} .target"), "y1") == "{-target}"
@@ -61,7 +63,8 @@ fn expect_week_chart(tab: BrowserTab, services: [Service]) {
   expect tab.count(css("#week-chart g")) == 2 * services.size
   for position, service in services {
     groups = [position + 1, services.size + position + 1].map(it => "#week-chart g:nth-child({it})")
-    expect sawtooth(tab, groups[0], groups[1]) == sawtooth(tab, "#lane-{service.name}", "#lane-{service.name}")
+    expect sawtooth(tab, groups[0], groups[1])
+      == sawtooth(tab, "#lane-{service.name}", "#lane-{service.name}")
     for group in groups {
       expect tab.attribute(css(group), "transform") == "scale(1 {1.0 / F64(service.target)})"
     }
@@ -69,7 +72,10 @@ fn expect_week_chart(tab: BrowserTab, services: [Service]) {
 }
 
 fn sawtooth(tab: BrowserTab, outlined: Str, filled: Str) -> (Text, List<Text>) {
-  (path(tab, "{outlined} .outline"), Link.all.map(link => path(tab, "{filled} .excess.via-{link.name}")))
+  (
+    path(tab, "{outlined} .outline"),
+    Link.all.map(link => path(tab, "{filled} .excess.via-{link.name}")),
+  )
 }
 
 // All that the page says or draws about how safe the services are.
@@ -80,7 +86,8 @@ pub fn services_shown(tab: BrowserTab) -> List<Text> {
     shown.push(tab.attribute(chart, "viewBox") else panic("a chart has a viewBox"))
   }
 
-  groups = List.filled_by(tab.count(css("#week-chart g")), it => "#week-chart g:nth-child({it + 1})")
+  groups =
+    List.filled_by(tab.count(css("#week-chart g")), it => "#week-chart g:nth-child({it + 1})")
   for drawn in Service.all.map(it => "#lane-{it.name}") + groups {
     (outline, excesses) = sawtooth(tab, drawn, drawn)
     shown += excesses + [outline]

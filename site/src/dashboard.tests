@@ -1,9 +1,10 @@
 // The whole page against the oracle, in each week, with every filter drawn at random.
 import random
-import test_tabs { open_tab }
+import test_tabs { css, open_tab }
 import ./chart_checks { expect_charts, services_shown }
 import ./figure_checks { expect_figures }
 import ./oracle { Selection }
+import ./rules/network { Link }
 
 with test_tabs
 
@@ -52,7 +53,9 @@ fn expect_page(chosen: Selection) {
 
   shown = services_shown(tab)
   for system in chosen.hidden { tab.click("Remove: {system.label}") }
-  expect services_shown(tab) == shown
+  expect services_shown(tab) == shown and tab.count(css(".hatched")) == 0
+  for link in Link.all { tab.click(link.label) }
+  expect services_shown(tab) == shown and tab.count(css("#ranking tbody tr")) == 0
 }
 
 test "any selection agrees with the log, and hiding changes nothing about a service" {

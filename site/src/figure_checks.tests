@@ -3,7 +3,7 @@ import test_tabs { BrowserTab, css }
 import ./gestures { text }
 import ./oracle { Exposed, Selection }
 import ./rules/clock
-import ./rules/network { Link, Service }
+import ./rules/network { Link, Service, System }
 
 // `any_order` is for a page whose tables a person may have sorted.
 pub fn expect_figures(tab: BrowserTab, chosen: Selection, any_order: Bool = false) {
@@ -18,7 +18,7 @@ pub fn expect_figures(tab: BrowserTab, chosen: Selection, any_order: Bool = fals
   }
 
   expect_summary(tab, services, counted.filter(it => services.has(it.service)), misses)
-  expect_bars(tab, misses, at_any_hour)
+  expect_bars(tab, chosen.hidden, misses, at_any_hour)
   expect_ranking(tab, chosen, misses, any_order)
   expect_stretches(tab, misses, any_order)
 }
@@ -60,12 +60,15 @@ fn expect_summary(tab: BrowserTab, services: [Service], counted: [Exposed], miss
   ]
 }
 
-fn expect_bars(tab: BrowserTab, misses: [Exposed], at_any_hour: [Exposed]) {
+fn expect_bars(tab: BrowserTab, hidden: [System], misses: [Exposed], at_any_hour: [Exposed]) {
   expect tab.texts(css("#links .minutes"))
     == Link.all.map(link => "{misses.count(it => it.system.link == link).with_commas()} min")
+  expect tab.count(css("#links .hatched"))
+    == Link.all.count(link => misses.any(it => it.system.link == link and hidden.has(it.system)))
   for hour in 0..24 {
-    count = at_any_hour.count(it => it.minute / 60 % 24 == hour)
-    expect tab.name_of(css("#hour-{hour}")).ends_with(", {count} min over target")
+    in_hour = at_any_hour.filter(it => it.minute / 60 % 24 == hour)
+    expect tab.name_of(css("#hour-{hour}")).ends_with(", {in_hour.size} min over target")
+    expect tab.count(css("#hour-{hour} .hatched")) == Int(in_hour.any(it => hidden.has(it.system)))
   }
 }
 

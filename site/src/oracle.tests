@@ -29,7 +29,13 @@ pub fn losses(week: Int, from: Int, to: Int) -> List<Exposed> {
 // Returns the losses that a service would have if it relied on one system alone.
 pub fn ages(week: Int, service: Service, system: System, from: Int, to: Int) -> List<Exposed> {
   own = replication.invent_week(week).log.filter(sent => sent.system == system)
-  List.filled_by(to - from, it => Exposed { service, minute: from + it, loss: age(own, from + it), system, next_oldest: 0 })
+  List.filled_by(to - from, it => Exposed {
+    service,
+    minute: from + it,
+    loss: age(own, from + it),
+    system,
+    next_oldest: 0,
+  })
 }
 
 fn age(log: [Transfer], minute: Int) -> Int {
