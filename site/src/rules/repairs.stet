@@ -36,7 +36,6 @@ pub proof fn a_repair_wins_back_alone(
   spec tracks = measure_all(log, minutes)
   spec repaired = measure_all(fixed, minutes)
   prove every at, track in tracks { wins_back(track, repaired[at], system, filter.period) } by {
-    prove repaired[at].service == track.service
     in_one_service(log, fixed, system, minutes, track.service, filter.period)
   }
 

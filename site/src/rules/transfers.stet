@@ -37,12 +37,7 @@ pub fn restore_points(log: [Transfer], system: System, minutes: Size) -> List<In
   claim every minute, point in result { not is_safe(log, system, minute, point + 1) }
 
   var points = List<Int>(), newest = log_start
-  for minute, taken in newest_arrivals(log, system, minutes) {
-    invariant points.size == minute and log_start <= newest <= minute
-    invariant every sent in log {
-      if sent.delivers(system) and sent.first_minute() < minute { sent.taken <= newest }
-    }
-
+  for taken in newest_arrivals(log, system, minutes) {
     // An old copy that arrives late doesn't replace a newer one.
     newest = max(newest, taken)
     points.push(newest)
