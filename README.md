@@ -25,17 +25,33 @@ Color on a chart means minutes over target, and says which link the stalest syst
 These are proved for any transfer log, in any order, and any filter. The claims are in site/src/rules.
 
 1. **A copy protects nothing until it has fully arrived.** A system's restore point is when the newest of its arrived copies was taken. One that failed or is still on its way doesn't count, and an old one that arrives late doesn't replace a newer one. (transfers.stet)
-2. **A service recovers only to the oldest of its systems' newest copies.** Every one of its systems can be restored to that point, and the one that's called stalest can't be restored to a minute later. (exposure.stet)
-3. **Each minute over target counts once for each service, and goes to its stalest system.** The ranking is in order, and with the minutes that are out of view it adds up to the selected services' total. (scores.stet, blame.stet, report.stet)
+2. **A service recovers only to the oldest of its systems' newest copies.** Every one of its systems can be restored to that point, and the one that's called stalest can't be restored to a minute later. A tie goes to the system that the service lists first. The ages for an opened service's lanes are true too, and the highest of them, counting any that are out of view, is the service's loss. (exposure.stet)
+3. **Each minute over target counts once for each service, and goes to its stalest system.** A selected service's minute in the chosen span and hours is reported exactly once if any of its systems was late then, with its true loss and stalest system. No other minute is reported. The ranking is in order, and with the minutes that are out of view it adds up to the selected services' total. (end_to_end.stet, scores.stet, blame.stet, report.stet)
 4. **Putting a system out of view never makes a service look safer.** It changes no service's missed minutes or peak, passes no minutes to another system, and lowers no link's or hour's total. (report.stet, breakdown.stet)
 
-It's also proved that the stretches over target add up to the missed minutes.
+So are these:
+
+- **"Alone" is the minutes won back by fixing only that system.** If the other systems' copies stay as they were, and that one is never late for any service that relies on it, the selection's missed minutes fall by exactly that many. It says nothing of a partial fix, or of mending a link that other systems share. (repairs.stet)
+- **A stretch over target is one service's unbroken run of missed minutes.** It couldn't be a minute longer at either end, and each missed minute is in exactly one. Its peak is its highest loss, and it names just the systems that were stalest in it. (episodes.stet)
+- **The worst loss** is the largest multiple of its own service's target. (scores.stet)
+
+## Where the proofs stop
+
+They end at the values that the rules return. They don't cover the code that passes the page's log and filters to the rules, or anything that's drawn. They take the targets, and which systems each service relies on, from network.stet. They say nothing about a call that panics, and indexes, overflow, and the limits on a span, an hour and a transfer's times are checked at run time wherever the compiler can't prove them.
 
 ## What's only tested
 
-- All that's drawn, and the code that passes the page's filters to the rules. Page tests read back the figures, tables and paths, and compare them with a slow, separate reading of the log in oracle.tests.
+Page tests read back the figures, tables and sawtooths, and compare them with a slow, separate reading of the log in oracle.tests. They share the invented log, network.stet and the wording of times with the page.
+
+- dashboard.tests does that in each of the 52 weeks, for a span, hours, a service and hidden systems that are drawn at random, the same ones on each run. It then brings every system into view, and puts them all out of it, and checks that none of a service's figures or charts has changed.
+- app.tests does it after every 15 of 150 random clicks, keys and reloads.
+
+These have tests, and no proof from end to end:
+
+- The sums in the summary, the sawtooths' paths and colors, and the lengths of the bars.
+- The order of a stretch's systems, and which comes first when ranks or worst losses tie.
+- Which transfers are listed, and how many copies are on the way.
 - Brushing, keys, replay, the address and the CSV file.
-- Which services a filter includes, the "Alone" column, the choice of the worst loss among services, which system a tie goes to, where a stretch begins and ends, and which transfers are listed.
 - The invented logs.
 
 ## Where the brief is silent
@@ -43,7 +59,7 @@ It's also proved that the stretches over target add up to the missed minutes.
 - Loss is measured at each whole minute, and a loss that's exactly on target meets it.
 - If two systems are equally stale, the minute goes to the one that the service lists first.
 - The log opens on the Sunday before the week, with both sites holding the same data.
-- A span or a choice of hours limits which minutes are counted. The loss in each is still measured from the whole log. If no minute is counted, the page says so, and doesn't say that targets were met.
+- A span or a choice of hours limits which minutes are counted. The loss in each is still measured from the whole log, but a stretch over target ends where the counted minutes do. If no minute is counted, the page says so, and doesn't say that targets were met.
 - A system that's out of view leaves the ranking, the transfer log and an opened service's lanes. It's still named wherever it explains a service's loss.
 
 ## The code

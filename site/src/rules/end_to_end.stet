@@ -6,8 +6,8 @@ import ./network { Service }
 import ./report { Filter, report }
 import ./transfers { Transfer }
 
-// Whatever is out of view, a counted minute is reported exactly once if
-// any of the service's systems was late in it, however many were, and otherwise not at all.
+// Whatever is out of view, a counted minute is reported exactly once if any of the service's
+// systems was late in it, however many were, and otherwise not at all.
 pub proof fn a_late_minute_is_reported_once(
   log: [Transfer],
   minutes: Size,

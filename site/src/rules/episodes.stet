@@ -87,18 +87,21 @@ fn follows(next: Miss, miss: Miss) -> Bool {
   next.service == miss.service and next.minute == miss.minute + 1
 }
 
+// One service's minutes, one after another.
 spec fn is_run(run: [Miss]) -> Bool {
   every at, miss in run {
     miss.service == run[0].service and miss.minute == run[0].minute + at
   }
 }
 
+// No run goes on from the miss before `at` into the one there.
 spec fn is_break(misses: [Miss], at: Int) -> Bool {
   if 0 < at < misses.size {
     misses[at].service != misses[at - 1].service or misses[at].minute != misses[at - 1].minute + 1
   }
 }
 
+// This takes all the misses, so that it can claim that none outside the run belongs to the episode.
 fn episode_of(misses: [Miss], start: Int, end: Int) -> Episode {
   proved require 0 <= start < end <= misses.size
   proved require is_run(misses[start..end]) and is_break(misses, start) and is_break(misses, end)
