@@ -1,4 +1,5 @@
 import test_tabs { css, open_tab }
+import ../bar_checks
 import ../gestures { text }
 import ../oracle { friday, saturday }
 
@@ -55,4 +56,16 @@ test "a service isn't said to meet its target when no minute is counted" {
   tab.click(css("#hour-3"))
   expect text(tab, "#lane-surgery .missed") == "not counted"
   expect tab.is_visible("None of the chosen hours is in this span.")
+}
+
+test "hiding systems shortens no bar" {
+  (hide, bar) = each(
+    (["Hide Patient records"][..], "#links .link-row:nth-of-type(1) .segment"),
+    (["Metro fiber", "Imaging trunk", "Internet VPN", "Microwave"][..], "#hour-17 .segment"),
+  )
+
+  tab = open_tab("/?from=0&to=10080")
+  before = bar_checks.length(tab, bar)
+  for target in hide { tab.click(target) }
+  expect (bar_checks.length(tab, bar) - before).abs() < 0.1
 }
