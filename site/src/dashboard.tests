@@ -1,6 +1,7 @@
 // The whole page against the oracle, in each week, with every filter drawn at random.
 import random
 import test_tabs { css, open_tab }
+import ./bar_checks
 import ./chart_checks { expect_charts, services_shown }
 import ./figure_checks { expect_figures }
 import ./oracle { Selection }
@@ -73,4 +74,25 @@ test "so does a whole week, with every system in view and with none" {
   }
 
   expect_page(chosen)
+}
+
+test "every bar is drawn to scale, and is just as long whatever is out of view" {
+  set_time_limit(120s)
+  drawn = draw_selection(each(1..=8))
+
+  // A whole week has the most bars, with the most parts.
+  chosen = if drawn.week > 2 {
+    drawn
+  } else {
+    Selection { week: drawn.week, from: 0, to: clock.week }
+  }
+
+  lengths = [List<System>(), drawn.hidden, System.all.map(it => it)].map(hidden => {
+    shown = Selection { ..chosen, hidden }
+    bar_checks.expect_to_scale(open_tab(address_of(shown)), shown)
+  })
+
+  for with_hidden in lengths[1..] {
+    for bar, length in with_hidden { expect (length - lengths[0][bar]).abs() < 0.1 }
+  }
 }
