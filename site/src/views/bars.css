@@ -1,5 +1,8 @@
 .segments { display: flex }
-.segment { min-width: 2px; min-height: 2px }
+.total { display: flex; flex-direction: inherit; min-width: 2px; min-height: 2px }
+
+/* A small part is kept visible, but all five that a bar can have must fit in it. */
+.segment { min-width: min(2px, 20%); min-height: min(2px, 20%) }
 .filled { background: var(--link) }
 
 .link-row {

@@ -79,18 +79,21 @@ view HourButton(hour: Hour, bar: Bar, most: Int) {
   </button>
 }
 
+// The total alone sets a bar's length, and its parts only share that out. So however it's split
+// and rounded, what's out of view can't change it.
 view Segments(bar: Bar, most: Int) {
-  for link in Link.all {
-    minutes = bar.in_view[Int(link)]
-    if minutes > 0 {
-      <span
-        class="segment filled via-{link.name}"
-        style.flex-basis="{minutes * 100 / most}%"
-      ></span>
-    }
-  }
-  if bar.out_of_view > 0 {
-    <span class="segment hatched" style.flex-basis="{bar.out_of_view * 100 / most}%"></span>
+  if bar.total() > 0 {
+    <span class="total" style.flex-basis="{bar.total() * 100 / most}%">
+      for link in Link.all {
+        minutes = bar.in_view[Int(link)]
+        if minutes > 0 {
+          <span class="segment filled via-{link.name}" style.flex-grow="{minutes}"></span>
+        }
+      }
+      if bar.out_of_view > 0 {
+        <span class="segment hatched" style.flex-grow="{bar.out_of_view}"></span>
+      }
+    </span>
   }
 }
 

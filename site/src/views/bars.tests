@@ -10,7 +10,7 @@ test "each link has its systems' minutes, with a bar to scale" {
   misses = oracle.misses(4, friday, saturday)
   counts = Link.all.map(link => misses.count(it => it.system.link == link))
   expect tab.texts(css("#links .minutes")) == counts.map(count => "{count} min")
-  expect tab.attribute(css("#links .via-trunk"), "style")
+  expect tab.attribute(css("#links .total:has(.via-trunk)"), "style")
     == "flex-basis: {counts[2] * 100 / counts[1]}%;"
 }
 
@@ -22,7 +22,8 @@ test "unticking a link takes its systems from the ranking, and only hatches its 
   expect text(tab, "#ranking td:nth-child(1)").starts_with("Image archive | Drug cabinets")
   expect text(tab, "#links .minutes, .service .name") == figures
   expect tab.name_of(css("#hour-14")) == hour
-  expect tab.attribute(css("#links .hatched"), "style") == "flex-basis: 100%;"
+  expect tab.attribute(css("#links .total:has(.hatched:only-child)"), "style")
+    == "flex-basis: 100%;"
 
   tab.click("Microwave")
   expect tab.count(css(".hatched")) == 0
