@@ -41,3 +41,29 @@ test "clearing the filters counts everything" {
   expect tab.is_visible("of 70,560 service minutes") and tab.is_visible("Hide Blood bank")
   expect tab.is_disabled("Clear filters")
 }
+
+test "a reload keeps a change that has only just been made" {
+  tab = open_tab("/")
+  tab.click("Microwave")
+  tab.reload()
+  expect not tab.is_checked("Microwave")
+}
+
+test "a reload keeps a change that was made during a replay" {
+  tab = open_tab("/")
+  tab.click("Replay")
+  tab.click("Microwave")
+  wait(5s)
+  tab.reload()
+  expect not tab.is_checked("Microwave")
+}
+
+test "Back doesn't leave the address on another view" {
+  tab = open_tab("/")
+  tab.visit("/#details")
+  tab.click("Earlier")
+  wait(1s)
+  tab.back()
+  wait(1s)
+  expect text(open_tab(tab.address()), "#span") == text(tab, "#span")
+}
