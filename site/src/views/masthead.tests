@@ -1,6 +1,8 @@
-import test_tabs { css, open_tab, wait }
+import random { Rng }
+import test_tabs { BrowserTab, css, open_tab, wait }
 import ../gestures { text }
 import ../oracle
+import ../rules/network { Link, Service }
 
 with test_tabs
 
@@ -66,4 +68,38 @@ test "Back doesn't leave the address on another view" {
   tab.back()
   wait(1s)
   expect text(open_tab(tab.address()), "#span") == text(tab, "#span")
+}
+
+type Step = week | span | hour | service | link | moment | replay | linger
+
+fn take_step(tab: BrowserTab, step: Step, edit rng: Rng) {
+  match step {
+    :week => tab.type("Invented week", "Invented week {1 + rng.below(52)}")
+    :span => tab.press_in("Copy link", ["[", "]", "i", "o", "w"][rng.below(5)])
+    :hour => tab.click(css("#hour-{rng.below(24)}"))
+    :service => tab.click(css("#lane-{Service.all[rng.below(Service.all.size)].name} button"))
+    :link => tab.click(Link.all[rng.below(Link.all.size)].label)
+    :moment => tab.press_in("Copy link", [",", "."][rng.below(2)])
+    :replay => tab.press_in("Copy link", "p")
+    :linger => wait(Duration.from_ms(rng.below(600)))
+  }
+}
+
+fn view_shown(tab: BrowserTab) -> List<Text> {
+  tab.texts(css("#span, #summary, #moment, .service, .systems, #ranking"))
+    + List.filled_by(24, hour => tab.attribute(css("#hour-{hour}"), "aria-pressed") else "")
+    + [tab.value("Invented week")]
+}
+
+test "after any step, the address opens the view that's showing" {
+  set_time_limit(120s)
+  var rng = random.new(each(1..=3)), steps = Step.all[..] + Step.all
+  rng.shuffle(edit steps)
+  (tab, other) = (open_tab("/"), open_tab("/"))
+  for step in steps {
+    take_step(tab, step, edit rng)
+    shown = view_shown(tab)
+    other.visit(tab.address())
+    expect view_shown(other) == shown
+  }
 }
