@@ -8,34 +8,29 @@ import ../commands
 import ../dashboard
 import ../failure
 
-// Browsers limit how often an address can change, and a drag would go over that.
-const settling_time = 250ms
-
 live mark = Bookmark {
   week: dashboard.week_number,
   filter: dashboard.filter,
   pinned: failure.pinned,
 }
 
+live address = "{router.url.cut('?').0.cut('#').0}?{bookmark.write(@mark)}"
+
+// A drag or a replay needn't be slowed here, since the router keeps within a browser's limit on
+// changes of address.
 task keep_address {
-  restart on @mark
+  restart on @mark, router.url
 
-  await sleep(settling_time)
-  if dashboard.in_address() != @mark { write_address() }
-}
-
-fn write_address() {
-  path = router.url.cut('?').0.cut('#').0
-  if Href.on_this_site("{path}?{bookmark.write(@mark)}") is some(address) {
-    router.replace(address)
+  if dashboard.in_address() != @mark and Href.on_this_site(@address) is some(current) {
+    router.replace(current)
   }
 }
 
 action copy_link() {
   skip if running
 
-  write_address()
-  if await Clipboard.write(window.location.href) {
+  // The browser's own address can be a moment behind, after a burst of changes.
+  if await Clipboard.write("{window.origin}{@address}") {
     toasts.show("Copied a link to this view.", kind: :success)
   } else {
     toasts.show("The link couldn't be copied. It's in the address bar.", kind: :error)
