@@ -76,3 +76,9 @@ test "the cursor's dot is as high as the loss" {
   percent = (F64(loss) * 1_000_000.0 / top).round() / 10_000.0
   expect tab.attribute(css("#lane-intensive_care .cursor span"), "style") == "bottom: {percent}%;"
 }
+
+test "pointing at a tooth's tip gives its peak, since the next copy hasn't arrived" {
+  tab = open_tab("/?from=6650&to=6680")
+  tab.point_at(lane_chart("intensive_care"), 6665.7, -90.0)
+  expect text(tab, "#lane-intensive_care .readout strong") == "1 h 44 min lost"
+}
