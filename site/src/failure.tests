@@ -1,7 +1,9 @@
+import random
 import test_tabs { BrowserTab, css, open_tab, wait }
 import ./gestures { drag, lane_chart, point, text }
 import ./oracle { friday }
 import ./rules/clock
+import ./rules/network { Service }
 
 with test_tabs
 
@@ -81,4 +83,23 @@ test "pointing at a tooth's tip gives its peak, since the next copy hasn't arriv
   tab = open_tab("/?from=6650&to=6680")
   tab.point_at(lane_chart("intensive_care"), 6665.7, -90.0)
   expect text(tab, "#lane-intensive_care .readout strong") == "1 h 44 min lost"
+}
+
+test "anywhere in a minute, pointing and clicking pick that minute" {
+  var rng = random.new(each(1..=4))
+  length = 30 + rng.below(60)
+  from = rng.below(clock.week - length)
+  service = Service.all[rng.below(Service.all.size)]
+  tab = open_tab("/?from={from}&to={from + length}&service={service.name}")
+  for minute in [from, from + rng.below(length), from + length - 1] {
+    for part in [0.1, 0.1 + 0.8 * rng.float(), 0.9] {
+      lane = if rng.chance(0.5) { service.name } else { service.systems()[0].name }
+      tab.point_at(lane_chart(lane), F64(minute) + part, -F64(service.target))
+      expect moment(tab) == clock.day_and_time(minute)
+      tab.pointer_down()
+      tab.pointer_up()
+      tab.hover(css("#moment"))
+      expect moment(tab) == clock.day_and_time(minute)
+    }
+  }
 }

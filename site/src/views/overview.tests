@@ -1,6 +1,7 @@
 import test_tabs { css, open_tab }
 import ../gestures { drag, start_drag, text, week_chart }
 import ../oracle
+import ../rules/clock
 
 with test_tabs
 
@@ -72,4 +73,14 @@ test "the week's chart has a lane's sawtooth, scaled by that service's target" {
   outline = tab.attribute(css("#lane-laboratory .outline"), "d")
   expect tab.attribute(css("#week-chart .outline"), "d") == outline
   expect tab.attribute(css("#week-chart g:first-child"), "transform") == "scale(1 {1.0 / 60.0})"
+}
+
+test "a click anywhere in a day picks that day" {
+  tab = open_tab("/")
+  for time in [2, clock.day / 2, clock.day - 2] {
+    for start in 0..clock.week by clock.day {
+      drag(tab, week_chart(), start + time, start + time)
+      expect text(tab, "#span") == "{clock.day_name(start)} 00:00 to 24:00"
+    }
+  }
 }
