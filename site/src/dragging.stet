@@ -32,15 +32,20 @@ var drag: Drag? = none
 pub live marquee = if @drag is some(drag) and drag.chart == :lane { drag.selected } else { none }
 
 pub fn minute_under(chart: Chart, event: PointerEvent) -> Int {
+  axis.minute_at(if chart == :week { whole_week } else { dashboard.span }, event.x / event.width)
+}
+
+// Where an edge of the brush would go.
+fn edge_under(chart: Chart, event: PointerEvent) -> Int {
   match chart {
-    :week => axis.minute_at(whole_week, event.x / event.width, step: week_step)
-    :lane => axis.minute_at(dashboard.span, event.x / event.width)
+    :week => axis.edge_near(whole_week, event.x / event.width, step: week_step)
+    :lane => axis.edge_near(dashboard.span, event.x / event.width)
   }
 }
 
 // What a press here would take hold of.
 pub fn grip_under(chart: Chart, event: PointerEvent) -> Grip {
-  minute = minute_under(chart, event)
+  minute = edge_under(chart, event)
   if chart == :lane { return :stretch(minute) }
   reach = (edge_pixels * F64(clock.week) / event.width).to_int_clamped(0, clock.day)
   brush.grip_at(dashboard.span, minute, reach)
@@ -60,7 +65,7 @@ pub fn move(event: PointerEvent) {
   if held.pointer != event.id { return }
   if held.selected is none and (event.x - held.start_x).abs() < click_pixels { return }
 
-  selected = held.grip.dragged_to(minute_under(held.chart, event))
+  selected = held.grip.dragged_to(edge_under(held.chart, event))
   @drag = Drag { ..held, selected }
   if held.chart == :week { dashboard.show_span(selected) }
 }

@@ -1,6 +1,6 @@
 import random
 import test_tabs { BrowserTab, css, open_tab, wait }
-import ./gestures { drag, lane_chart, point, text }
+import ./gestures { lane_chart, text }
 import ./oracle { friday }
 import ./rules/clock
 import ./rules/network { Service }
@@ -36,10 +36,12 @@ test "the moment is the span's worst, unless one in the span is pinned" {
 test "a click pins the moment, and pointing only previews one" {
   tab = open_tab("/")
   chart = lane_chart("emergency")
-  drag(tab, chart, friday + 720, friday + 720)
+  tab.point_at(chart, F64(friday) + 720.5, -10.0)
+  tab.pointer_down()
+  tab.pointer_up()
   (lane, cursor) = (tab.bounding_box(chart), tab.bounding_box(css("#lane-emergency .cursor")))
   expect (cursor.x - lane.x - lane.width / 2.0).abs() < 1.0
-  point(tab, chart, friday + 60)
+  tab.point_at(chart, F64(friday) + 60.5, -10.0)
   expect moment(tab) == "Fri 01:00"
   tab.hover(css("h1"))
   expect moment(tab) == "Fri 12:00" and text(tab, "#span") == "Fri 00:00 to 24:00"

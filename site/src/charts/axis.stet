@@ -11,8 +11,13 @@ pub fn percent(span: Span, minute: Int) -> F64 {
   F64(minute - span.from) * 100.0 / F64(span.length())
 }
 
+// Returns the minute that's drawn a fraction of the way across a span. Each reaches up to the next.
+pub fn minute_at(span: Span, fraction: F64) -> Int {
+  span.from + (fraction * F64(span.length())).floor().to_int_clamped(0, span.length() - 1)
+}
+
 // Returns the multiple of `step` that's nearest to a fraction of the way across a span.
-pub fn minute_at(span: Span, fraction: F64, step: Int = 1) -> Int {
+pub fn edge_near(span: Span, fraction: F64, step: Int = 1) -> Int {
   count = span.length() / step
   span.from + (fraction * F64(count)).round().to_int_clamped(0, count) * step
 }
@@ -29,7 +34,8 @@ pub fn ticks(span: Span) -> List<Tick> {
   found
 }
 
-expect [-1.0, 0.25, 9.0].map(it => minute_at(Span { from: 100, to: 300 }, it)) == [100, 150, 300]
+expect [-1.0, 0.254, 9.0].map(it => minute_at(Span { from: 100, to: 300 }, it)) == [100, 150, 299]
+expect [-1.0, 0.25, 9.0].map(it => edge_near(Span { from: 100, to: 300 }, it)) == [100, 150, 300]
 expect percent(Span { from: 100, to: 300 }, 150) == 25.0
 expect ticks(whole_week).map(tick => tick.label).join(" ") == "Mon Tue Wed Thu Fri Sat Sun"
 
