@@ -43,3 +43,15 @@ test "the help opens and closes" {
   tab.press("escape")
   expect tab.count(css("dialog li")) == 0
 }
+
+test "moving the slider's start earlier keeps the minutes at the span's end" {
+  tab = open_tab("/?from=6490&to=6553")
+  tab.press_in("Start, in minutes from Monday", "left")
+  expect text(tab, "#span") == "Fri 11:30 to 13:13"
+}
+
+test "the slider's start stops short of the span's end" {
+  tab = open_tab("/")
+  tab.press_in("Start, in minutes from Monday", "end")
+  expect text(tab, "#span") == "Fri 23:30 to 24:00"
+}
