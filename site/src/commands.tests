@@ -1,5 +1,7 @@
+import random
 import test_tabs { css, open_tab }
 import ./gestures { text }
+import ./rules/clock
 
 with test_tabs
 
@@ -54,4 +56,36 @@ test "the slider's start stops short of the span's end" {
   tab = open_tab("/")
   tab.press_in("Start, in minutes from Monday", "end")
   expect text(tab, "#span") == "Fri 23:30 to 24:00"
+}
+
+test "in any span, a thumb moves its own edge as far as it can, and leaves the other" {
+  set_time_limit(120s)
+  var rng = random.new(each(1..=6))
+  length = 30 + rng.below(if rng.chance(0.5) { 60 } else { 5000 })
+  from = rng.below(clock.week - length)
+  to = from + length
+  tab = open_tab("/")
+  for thumb in ["Start", "End"] {
+    tab.visit("/?from={from}&to={to}")
+    label = "{thumb}, in minutes from Monday"
+    var moves = [
+      ("left", -30),
+      ("right", 30),
+      ("left", -30),
+      ("right", 30),
+      ("home", -clock.week),
+      ("end", clock.week),
+    ]
+    rng.shuffle(edit moves)
+    for (key, minutes) in moves {
+      wanted = (tab.value(label).to_int() else panic("a slider has a number")) + minutes
+      tab.press_in(label, key)
+      expect text(tab, "#span")
+        == if thumb == "Start" {
+          clock.stretch(wanted.clamp(0, to - 30), to)
+        } else {
+          clock.stretch(from, wanted.clamp(from + 30, clock.week))
+        }
+    }
+  }
 }
