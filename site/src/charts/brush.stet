@@ -21,6 +21,21 @@ pub fn shifted(span: Span, minutes: Int) -> Span {
   fit(span.from + minutes, span.length())
 }
 
+// These two move one edge as near to `minute` as it can go.
+pub fn with_start(span: Span, minute: Int) -> Span {
+  claim result.to == span.to
+  claim if 0 <= minute <= span.to - shortest_span { result.from == minute }
+
+  Span { ..span, from: minute.clamp(0, span.to - shortest_span) }
+}
+
+pub fn with_end(span: Span, minute: Int) -> Span {
+  claim result.from == span.from
+  claim if span.from + shortest_span <= minute <= clock.week { result.to == minute }
+
+  Span { ..span, to: minute.clamp(span.from + shortest_span, clock.week) }
+}
+
 // Returns the first, the middle or the last half of a span, whichever best shows `minute`.
 pub fn halved(span: Span, minute: Int) -> Span {
   claim span.from <= result.from and result.to <= span.to

@@ -5,7 +5,7 @@ import ../charts/brush
 import ../commands { Action }
 import ../dashboard
 import ../rules/clock
-import ../rules/period { shortest_span, whole_week }
+import ../rules/period { Span, shortest_span, whole_week }
 
 pub view Toolbar() {
   live span = dashboard.span
@@ -34,11 +34,23 @@ view Tool(does: Action, children: view(), ...button) {
   </button>
 }
 
-pub view SpanSlider() {
-  var range = Range { low: dashboard.span.from, high: dashboard.span.to }
+// A thumb can only rest on a step, so it may be a little way from the edge that it stands for.
+fn thumbs_for(span: Span) -> Range {
+  Range { low: nearest_step(span.from), high: nearest_step(span.to) }
+}
 
-  fn follow_brush() {
-    @range = Range { low: dashboard.span.from, high: dashboard.span.to }
+fn nearest_step(minute: Int) -> Int { (minute + shortest_span / 2) / shortest_span * shortest_span }
+
+pub view SpanSlider() {
+  var range = thumbs_for(dashboard.span)
+
+  fn follow_brush() { @range = thumbs_for(dashboard.span) }
+
+  fn move_brush() {
+    before = thumbs_for(dashboard.span)
+    if @range.low != before.low { dashboard.show_span(brush.with_start(dashboard.span, @range.low)) }
+    if @range.high != before.high { dashboard.show_span(brush.with_end(dashboard.span, @range.high)) }
+    follow_brush()
   }
 
   task keep_up {
@@ -55,9 +67,6 @@ pub view SpanSlider() {
     max={clock.week}
     step={shortest_span}
     value={edit @range}
-    on.input={
-      dashboard.show_span(brush.fit(@range.low, @range.high - @range.low))
-      follow_brush()
-    }
+    on.input={move_brush()}
   />
 }
