@@ -89,3 +89,9 @@ test "in any span, a thumb moves its own edge as far as it can, and leaves the o
     }
   }
 }
+
+test "the keys can end the span within a half hour" {
+  tab = open_tab("/")
+  tab.press("e")
+  expect text(tab, "#span") == "Fri 00:00 to 15:06" and text(tab, "#moment strong") == "Fri 15:05"
+}
