@@ -1,6 +1,6 @@
 import random
 import test_tabs { css, open_tab }
-import ./gestures { text }
+import ./gestures { drag, lane_chart, text }
 import ./rules/clock
 
 with test_tabs
@@ -94,4 +94,28 @@ test "the keys can end the span within a half hour" {
   tab = open_tab("/")
   tab.press("e")
   expect text(tab, "#span") == "Fri 00:00 to 15:06" and text(tab, "#moment strong") == "Fri 15:05"
+}
+
+test "the keys can select any span that a drag can" {
+  set_time_limit(120s)
+  var rng = random.new(each(1..=4))
+  day = rng.below(7) * clock.day
+  length = 30 + rng.below(1000)
+  from = day + rng.below(clock.day - length)
+  address = "/?from={day}&to={day + clock.day}"
+
+  tab = open_tab(address)
+  drag(tab, lane_chart("emergency"), from, from + length)
+  dragged = text(tab, "#span, #summary")
+
+  tab.visit(address)
+  var edges = [(from, "s"), (from + length - 1, "e")]
+  rng.shuffle(edit edges)
+  for (minute, key) in edges {
+    tab.type("Moment of failure", "{minute}")
+    tab.press(key)
+  }
+
+  expect text(tab, "#span") == clock.stretch(from, from + length)
+  expect text(tab, "#span, #summary") == dragged
 }
