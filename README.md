@@ -11,7 +11,7 @@ It's written in Stet, whose pages are experimental, and it has only been tried i
 
 ## Using it
 
-- **Brush** the week's sawtooth by dragging, or click a day or an incident. The services, links, hours, ranking and tables all follow. Drag across a service's lane to zoom further.
+- **Brush** the week's sawtooth by dragging, or click a day or an incident. The services, links, hours, ranking and tables all follow. Drag across a service's lane to zoom further, or press `s` or `e` to start or end the span at the moment of failure.
 - **Point** at a lane to see what a failure at that minute would have lost, with the stalest system and when its copy was taken. Click to pin the minute, or press Replay.
 - **Click a service** to filter by it, and to see each of its systems and the copies that they sent.
 - **Click hours** to count only those. **Untick a link**, or hide a system, to put it out of view.

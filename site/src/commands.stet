@@ -6,16 +6,18 @@ import ./dragging
 import ./failure
 import ./rules/period { whole_week }
 
-pub table Action | label: Str             | keys: Str {
-  earlier        | "Earlier"              | "["
-  later          | "Later"                | "]"
-  zoom_in        | "Zoom in"              | "i"
-  zoom_out       | "Zoom out"             | "o"
-  whole_week     | "Whole week"           | "w"
-  fail_sooner    | "Fail a minute sooner" | ","
-  fail_later     | "Fail a minute later"  | "."
-  replay         | "Replay or pause"      | "p"
-  help           | "How it works"         | "?"
+pub table Action | label: Str                      | keys: Str {
+  earlier        | "Earlier"                       | "["
+  later          | "Later"                         | "]"
+  zoom_in        | "Zoom in"                       | "i"
+  zoom_out       | "Zoom out"                      | "o"
+  whole_week     | "Whole week"                    | "w"
+  fail_sooner    | "Fail a minute sooner"          | ","
+  fail_later     | "Fail a minute later"           | "."
+  start_here     | "Start the span at that minute" | "s"
+  end_here       | "End the span with that minute" | "e"
+  replay         | "Replay or pause"               | "p"
+  help           | "How it works"                  | "?"
 }
 
 pub const all = Action.all.map(id => Command { id, label: id.label, keys: id.keys })
@@ -35,6 +37,8 @@ pub fn run(chosen: Action) {
     :whole_week => dashboard.show_span(whole_week)
     :fail_sooner => failure.pin(failure.minute - 1)
     :fail_later => failure.pin(failure.minute + 1)
+    :start_here => dashboard.show_span(brush.with_start(span, failure.minute))
+    :end_here => dashboard.show_span(brush.with_end(span, failure.minute + 1))
     :replay => failure.toggle_replay()
     :help => @shows_help = true
   }

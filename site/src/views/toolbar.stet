@@ -48,8 +48,14 @@ pub view SpanSlider() {
 
   fn move_brush() {
     before = thumbs_for(dashboard.span)
-    if @range.low != before.low { dashboard.show_span(brush.with_start(dashboard.span, @range.low)) }
-    if @range.high != before.high { dashboard.show_span(brush.with_end(dashboard.span, @range.high)) }
+    if @range.low != before.low {
+      dashboard.show_span(brush.with_start(dashboard.span, @range.low))
+    }
+
+    if @range.high != before.high {
+      dashboard.show_span(brush.with_end(dashboard.span, @range.high))
+    }
+
     follow_brush()
   }
 
