@@ -70,3 +70,8 @@ test "hiding systems shortens no bar" {
   for target in hide { tab.click(target) }
   expect (bar_checks.length(tab, bar) - before).abs() < 0.1
 }
+
+test "an hour outside the span isn't said to have been within target" {
+  tab = open_tab("/?from=6490&to=6553")
+  expect tab.name_of(css("#hour-14")) == "14:00 to 15:00, not in this span"
+}

@@ -24,3 +24,8 @@ test "hiding the worst system changes nothing in the summary" {
   tab.click("Hide Bedside monitors")
   expect text(tab, "#summary") == before
 }
+
+test "the summary doesn't say that no service missed, when no minute is counted" {
+  tab = open_tab("/?from=6490&to=6553&hours=14")
+  expect tab.texts(css("#summary .value"))[..2] == ["Not counted", "Not counted"]
+}
