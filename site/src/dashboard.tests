@@ -76,6 +76,12 @@ test "so does a whole week, with every system in view and with none" {
   expect_page(chosen)
 }
 
+test "so does a selection whose hours are all outside its span" {
+  set_time_limit(120s)
+  drawn = draw_selection(each(1..=3))
+  expect_page(Selection { ..drawn, to: drawn.from + 30, hours: [(drawn.from / 60 + 2) % 24] })
+}
+
 test "every bar is drawn to scale, and is just as long whatever is out of view" {
   set_time_limit(120s)
   drawn = draw_selection(each(1..=8))

@@ -18,9 +18,14 @@ pub fn expect_figures(tab: BrowserTab, chosen: Selection, any_order: Bool = fals
   }
 
   expect_summary(tab, services, counted.filter(it => services.has(it.service)), misses)
-  expect_bars(tab, chosen.hidden, misses, at_any_hour)
+  expect_links(tab, chosen.hidden, counted, misses)
+  expect_hours(tab, chosen.hidden, in_span, at_any_hour)
   expect_ranking(tab, chosen, misses, any_order)
   expect_stretches(tab, misses, any_order)
+  for table in ["#ranking", "#details"] {
+    expect tab.has_text(css(table), "None of the chosen hours is in this span.")
+      == counted.is_empty()
+  }
 }
 
 fn expect_lane(tab: BrowserTab, service: Service, losses: [Int]) {
@@ -48,9 +53,9 @@ fn expect_summary(tab: BrowserTab, services: [Service], counted: [Exposed], miss
   worst = counted.min_by(it => (-it.loss * 720 / it.service.target, Int(it.service), it.minute))
   ranking = oracle.ranking(misses)
   expect tab.texts(css("#summary dd")) == [
-    misses.size.with_commas(),
+    if counted.is_empty() { "Not counted" } else { misses.size.with_commas() },
     "of {counted.size.with_commas()} service minutes",
-    "{missing.size} of {services.size}",
+    if counted.is_empty() { "Not counted" } else { "{missing.size} of {services.size}" },
     missing.first().map(it => "Longest: {it.label}") else "",
     worst.map(it => clock.duration(it.loss)) else "None",
     worst.map(it => "{it.service.label}, {clock.day_and_time(it.minute)}")
@@ -60,14 +65,20 @@ fn expect_summary(tab: BrowserTab, services: [Service], counted: [Exposed], miss
   ]
 }
 
-fn expect_bars(tab: BrowserTab, hidden: [System], misses: [Exposed], at_any_hour: [Exposed]) {
+fn expect_links(tab: BrowserTab, hidden: [System], counted: [Exposed], misses: [Exposed]) {
+  minutes = Link.all.map(link => misses.count(it => it.system.link == link))
   expect tab.texts(css("#links .minutes"))
-    == Link.all.map(link => "{misses.count(it => it.system.link == link).with_commas()} min")
+    == minutes.map(it => if counted.is_empty() { "not counted" } else { "{it.with_commas()} min" })
   expect tab.count(css("#links .hatched"))
     == Link.all.count(link => misses.any(it => it.system.link == link and hidden.has(it.system)))
+}
+
+fn expect_hours(tab: BrowserTab, hidden: [System], in_span: [Exposed], at_any_hour: [Exposed]) {
   for hour in 0..24 {
     in_hour = at_any_hour.filter(it => it.minute / 60 % 24 == hour)
-    expect tab.name_of(css("#hour-{hour}")).ends_with(", {in_hour.size} min over target")
+    is_in_span = in_span.any(it => it.minute / 60 % 24 == hour)
+    ending = if is_in_span { ", {in_hour.size} min over target" } else { ", not in this span" }
+    expect tab.name_of(css("#hour-{hour}")).ends_with(ending)
     expect tab.count(css("#hour-{hour} .hatched")) == Int(in_hour.any(it => hidden.has(it.system)))
   }
 }
