@@ -13,6 +13,16 @@ pub fn Span.length(self) -> Int { @to - @from }
 
 pub fn Span.has(self, minute: Int) -> Bool { @from <= minute < @to }
 
+pub fn Span.reaches(self, hour: Hour) -> Bool {
+  claim result == any minute in @from..@to { minute % 1440 / 60 == hour }
+
+  for minute in @from..@to {
+    if clock.hour_of(minute) == hour { return true }
+  }
+
+  false
+}
+
 pub fn Span.label(self) -> Text { clock.stretch(@from, @to) }
 
 // The minutes of a span that fall in some hours of the day. With no hours, it's all of them.

@@ -7,7 +7,7 @@
 
 .link-row {
   display: grid;
-  grid-template-columns: 9.5em 1fr 5em;
+  grid-template-columns: 9.5em 1fr 6em;
   align-items: center;
   gap: 8px;
   min-height: 25px;

@@ -33,7 +33,13 @@ view LinkRow(link: Link, bar: Bar, most: Int) {
       {link.label}
     </label>
     <span class="segments"><Segments bar={bar} most={most}/></span>
-    <span class="minutes">"{bar.total().with_commas()} min"</span>
+    <span class="minutes">
+      if dashboard.figures.counts_nothing() {
+        "not counted"
+      } else {
+        "{bar.total().with_commas()} min"
+      }
+    </span>
   </div>
 }
 
@@ -65,7 +71,13 @@ pub view Hours() {
 }
 
 view HourButton(hour: Hour, bar: Bar, most: Int) {
-  live label = "{hour.zero_pad(2)}:00 to {(hour + 1).zero_pad(2)}:00, {bar.total()} min over target"
+  live missed = if dashboard.span.reaches(hour) {
+    "{bar.total()} min over target"
+  } else {
+    "not in this span"
+  }
+
+  live label = "{hour.zero_pad(2)}:00 to {(hour + 1).zero_pad(2)}:00, {@missed}"
 
   <button
     class="plain segments"

@@ -61,13 +61,13 @@ pub view EpisodeTable() {
     default_sort: "-minutes",
     on.query: @query = value,
   )
+  live why_empty = if dashboard.figures.counts_nothing() {
+    "None of the chosen hours is in this span."
+  } else {
+    "There are none in this selection."
+  }
 
-  <data_table.Table
-    table={@table}
-    label="Missed targets"
-    empty="There are none in this selection."
-    class="listing"
-  >
+  <data_table.Table table={@table} label="Missed targets" empty={@why_empty} class="listing">
     view cell(row, field) {
       match field {
         "systems" => <span><span class="swatch via-{row.link.name}"></span>{row.systems}</span>

@@ -9,10 +9,18 @@ pub view Summary() {
   live counted = dashboard.included_scores.sum(score => score.counted)
 
   <dl class="panel" id="summary">
-    <Figure name="Minutes over target" value={@total.with_commas()}>
+    <Figure
+      name="Minutes over target"
+      value={if @counted == 0 { "Not counted" } else { @total.with_commas() }}
+    >
       "of {@counted.with_commas()} service minutes"
     </Figure>
-    <Figure name="Services that missed" value="{@missing} of {dashboard.included_scores.size}">
+    <Figure
+      name="Services that missed"
+      value={
+        if @counted == 0 { "Not counted" } else { "{@missing} of {dashboard.included_scores.size}" }
+      }
+    >
       if dashboard.included_scores.max_by(score => score.missed) is some(most) and most.missed > 0 {
         "Longest: {most.service.label}"
       }
