@@ -7,7 +7,7 @@ import ../rules/network { Link }
 with test_tabs
 
 test "choosing a service narrows the other panels to it, until it's chosen again" {
-  tab = open_tab("/")
+  tab = open_tab("/?week=4&from={friday}&to={saturday}")
   before = tab.screen()
   misses = oracle.misses(4, friday, saturday).filter(it => it.service == :laboratory)
   tab.click(css("#lane-laboratory button"))
