@@ -1,6 +1,7 @@
 // Reads the page's charts back into minutes, and compares them with the oracle's for any selection.
 import test_tabs { BrowserTab, css }
 import ./gestures { lane_chart, text }
+import ./invented/replication
 import ./oracle { Exposed, Selection }
 import ./rules/clock
 import ./rules/network { Link, Service, System }
@@ -30,9 +31,7 @@ fn expect_plot(tab: BrowserTab, name: Str, losses: [Exposed]) {
       == losses.filter(it => it.loss > target and it.system.link == link).map(it => it.minute)
   }
 
-  box = (tab.attribute(lane_chart(name), "viewBox") else "").words()
-    .list()
-    .filter_map(it => it.to_float())
+  box = view_box(tab, lane_chart(name))
   expect (box[0], box[1], box[2]) == (F64(from), -box[3], F64(losses.size))
   expect losses.all(it => F64(max(it.loss, target)) < box[3])
   expect tab.attribute(css("#lane-{name} .target"), "y1") == "{-target}"
@@ -55,16 +54,32 @@ fn expect_systems(tab: BrowserTab, chosen: Selection, now: Exposed) {
     expect text(tab, "#lane-{system.name} .age") == "{clock.duration(age)} old"
     expect tab.count(css("#lane-{system.name} .danger")) == Int(age > now.service.target)
     expect tab.count(css("#lane-{system.name} .badge")) == Int(system == now.system)
+    expect_copies(tab, chosen.week, system, now.minute)
+  }
+}
+
+fn expect_copies(tab: BrowserTab, week: Int, system: System, moment: Int) {
+  copies = replication.invent_week(week).log.filter(it => it.system == system)
+  on_the_way = copies.count(it => it.taken <= moment) - copies.count(it => it.ended <= moment)
+  expect text(tab, "#lane-{system.name} .readout small").starts_with("{on_the_way} cop")
+  for (outcome, depth) in [("arrived", 2), ("failed", 1)] {
+    strokes =
+      copies.filter(it => it.outcome.name == outcome).map(it => "M{it.taken} 0L{it.ended} {depth}")
+    expect path(tab, "#lane-{system.name} .{outcome}") == strokes.join("")
   }
 }
 
 // It has a group for each service's outline, and then one for each service's missed minutes.
 fn expect_week_chart(tab: BrowserTab, services: [Service]) {
   expect tab.count(css("#week-chart g")) == 2 * services.size
+  box = view_box(tab, gestures.week_chart())
+  expect (box[0], box[1], box[2]) == (0.0, -box[3], F64(clock.week))
   for position, service in services {
     groups = [position + 1, services.size + position + 1].map(it => "#week-chart g:nth-child({it})")
     expect sawtooth(tab, groups[0], groups[1])
       == sawtooth(tab, "#lane-{service.name}", "#lane-{service.name}")
+    expect heights(path(tab, "{groups[0]} .outline"))
+      .all(loss => F64(max(loss, service.target)) < box[3] * F64(service.target))
     for group in groups {
       expect tab.attribute(css(group), "transform") == "scale(1 {1.0 / F64(service.target)})"
     }
@@ -94,6 +109,10 @@ pub fn services_shown(tab: BrowserTab) -> List<Text> {
   }
 
   shown
+}
+
+fn view_box(tab: BrowserTab, chart: Str) -> List<F64> {
+  (tab.attribute(chart, "viewBox") else "").words().list().filter_map(it => it.to_float())
 }
 
 fn path(tab: BrowserTab, selector: Str) -> Text {

@@ -31,3 +31,19 @@ fn cells(sent: Transfer) -> List<Text> {
     clock.duration(sent.ended - sent.taken),
   ]
 }
+
+test "the table and the file have just the selection's transfers, with those that failed" {
+  tab = open_tab("/?from=1440&to=2880&hours=15.16&service=imaging&hide=index")
+  tab.click("Transfer log")
+  (from, to) = (1440 + 15 * 60, 1440 + 17 * 60)
+  log = replication.invent_week(4).log
+    .filter(sent => sent.system is :images | :reports and sent.taken < to and sent.ended >= from)
+  expect log.any(sent => sent.outcome == :failed)
+  expect tab.texts(css("#details td")) == log.flat_map(cells)
+
+  tab.click("Download CSV")
+  expect tab.downloads()[0].text().lines()[1..].map(line => "{line}") == log.map(sent => {
+    [system, link, outcome, taken, ended, _] = cells(sent) else panic("a row has six cells")
+    "{system},{link},{taken},{ended},{outcome},{sent.taken},{sent.ended}"
+  })
+}
