@@ -17,6 +17,9 @@ pub fn fit(from: Int, length: Int) -> Span {
 
 pub fn shifted(span: Span, minutes: Int) -> Span {
   claim result.length() == span.length()
+  claim if 0 <= span.from + minutes and span.to + minutes <= clock.week {
+    result.from == span.from + minutes
+  }
 
   fit(span.from + minutes, span.length())
 }
@@ -40,6 +43,7 @@ pub fn with_end(span: Span, minute: Int) -> Span {
 pub fn halved(span: Span, minute: Int) -> Span {
   claim span.from <= result.from and result.to <= span.to
   claim if span.has(minute) { result.has(minute) }
+  claim result.length() == max(span.length() / 2, shortest_span)
 
   length = max(span.length() / 2, shortest_span)
   third = span.length() / 3

@@ -10,12 +10,16 @@ pub fn Bar.total(self) -> Int { @in_view.sum() + @out_of_view }
 
 pub fn for_link(link: Link, misses: [Miss], hidden: [System]) -> Bar {
   claim result.total() == misses.count(miss => miss.system.link == link)
+  claim result.out_of_view
+    == misses.count(miss => miss.system.link == link and hidden.has(miss.system))
 
   bar(misses.filter(miss => miss.system.link == link), hidden)
 }
 
 pub fn for_hour(hour: Hour, misses: [Miss], hidden: [System]) -> Bar {
   claim result.total() == misses.count(miss => clock.hour_of(miss.minute) == hour)
+  claim result.out_of_view
+    == misses.count(miss => clock.hour_of(miss.minute) == hour and hidden.has(miss.system))
 
   bar(misses.filter(miss => clock.hour_of(miss.minute) == hour), hidden)
 }

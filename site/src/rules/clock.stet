@@ -8,7 +8,11 @@ const day_names: List<Text> = ["Mon", "Tue", "Wed", "Thu", "Fri", "Sat", "Sun"]
 
 pub type Hour = Int where 0 <= it < 24
 
-pub fn hour_of(minute: Int) -> Hour { minute.floor_mod(day) / hour }
+pub fn hour_of(minute: Int) -> Hour {
+  claim if minute >= 0 { result * 60 <= minute % 1440 < result * 60 + 60 }
+
+  minute.floor_mod(day) / hour
+}
 
 pub fn day_name(minute: Int) -> Text {
   name = day_names[minute.floor_mod(week) / day]

@@ -6,6 +6,15 @@ import ./transfers { Transfer }
 
 // A transfer is listed if it was taken, on its way or ending in one of the period's minutes.
 pub fn select(log: [Transfer], filter: Filter) -> List<Transfer> {
+  // None that bears on a counted minute is left out, whether it arrived or failed.
+  claim every sent in log {
+    if not filter.hidden.has(sent.system)
+        and (if filter.service is some(service) { service.systems().has(sent.system) })
+        and (any minute in sent.taken..=sent.ended { filter.period.has(minute) }) {
+      result.has(sent)
+    }
+  }
+
   relied_on = filter.service.map(service => service.systems())
   log.filter(
     sent => not filter.hidden.has(sent.system)

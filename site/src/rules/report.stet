@@ -66,6 +66,7 @@ pub fn report(tracks: [Track], filter: Filter) -> Report {
     it.minutes == tracks.sum(track => minutes_due_to(it.system, track, filter))
   }
 
+  claim every it in result.ranking { it.minutes > 0 and not filter.hidden.has(it.system) }
   claim every miss in result.misses {
     result.ranking.any(it => it.system == miss.system) != filter.hidden.has(miss.system)
   }
