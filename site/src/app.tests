@@ -1,4 +1,4 @@
-import test_tabs { BrowserTab, css, open_tab, wait }
+import test_tabs { BrowserTab, becomes_true, css, open_tab, wait }
 import ./bookmark
 import ./chart_checks { expect_charts }
 import ./figure_checks { expect_figures }
@@ -37,6 +37,9 @@ fn settle(tab: BrowserTab) -> Selection {
   if tab.is_visible("Pause") { tab.click("Pause") }
   tab.click("Missed targets")
   wait(1s)
+
+  // A toast can lie over the table's page buttons until it fades.
+  expect becomes_true(30s, () => not tab.has_text(css("body"), "Copied a link"))
 
   mark = bookmark.parse(tab.address().cut('?').1 else "")
   period = mark.filter.period
