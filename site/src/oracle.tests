@@ -11,8 +11,11 @@ pub data Exposed { service: Service, minute: Int, loss: Int, system: System, nex
 
 // Returns each service's loss in each minute.
 pub fn losses(week: Int, from: Int, to: Int) -> List<Exposed> {
-  log = replication.invent_week(week).log.filter(sent => sent.taken < to)
-  logs = System.all.map(system => log.filter(sent => sent.system == system))
+  losses_in(replication.invent_week(week).log, from, to)
+}
+
+pub fn losses_in(log: [Transfer], from: Int, to: Int) -> List<Exposed> {
+  logs = System.all.map(system => log.filter(sent => sent.system == system and sent.taken < to))
   var found = List<Exposed>()
   for minute in from..to {
     ages = logs.map(own => age(own, minute))

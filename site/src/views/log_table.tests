@@ -1,5 +1,6 @@
-import test_tabs { css, open_tab }
+import test_tabs { BrowserTab, css, open_tab }
 import ../invented/replication
+import ../log_checks { read_file }
 import ../oracle { friday, saturday }
 
 with test_tabs
@@ -46,4 +47,49 @@ test "the table and the file have just the selection's transfers, with those tha
     [system, link, outcome, taken, ended, _] = cells(sent) else panic("a row has six cells")
     "{system},{link},{taken},{ended},{outcome},{sent.taken},{sent.ended}"
   })
+}
+
+fn open_log(address: Str) -> BrowserTab {
+  tab = open_tab(address)
+  tab.click("Transfer log")
+  tab
+}
+
+fn column(tab: BrowserTab, number: Int) -> List<Text> {
+  tab.texts(css("#details td:nth-child({number})"))
+}
+
+test "the log has the copy that a service would recover to, though it arrived before the span" {
+  tab = open_log("/?week=4&from=2400&to=2460&service=imaging&hide=index.reports")
+  expect tab.texts(css("#details tbody tr")) == [
+    "Image archive Imaging trunk arrived Tue 13:03 Tue 13:26 23 min",
+    "Image archive Imaging trunk failed Tue 16:03 Tue 16:37 34 min",
+  ]
+}
+
+test "a whole week's log begins with last Sunday's copies, and its file gives the page's total" {
+  set_time_limit(120s)
+  tab = open_log("/?week=4&from=0&to=10080")
+  tab.click("Download CSV")
+  file = tab.downloads()[0].text()
+  expect oracle.losses_in(read_file(file), 0, clock.week).count(it => it.loss > it.service.target)
+    == 2572
+  expect tab.texts(css("#summary .value"))[0] == "2,572"
+  expect tab.is_visible("1–10 of 6,582") and file.lines().size == 6583
+  expect tab.texts(css("#details tbody tr"))[0]
+    == "Insurance claims Internet VPN arrived last Sun 22:05 last Sun 22:41 36 min"
+  expect file.lines()[1]
+    == "Insurance claims,Internet VPN,last Sun 22:05,last Sun 22:41,arrived,-115,-79"
+}
+
+test "each chosen hour has its own copy to recover to, and those in between aren't listed" {
+  tab = open_log("/?week=4&from=5760&to=7200&hours=3.14&service=billing&hide=index.bookings")
+  expect column(tab, 1) == List.filled(4, "Insurance claims")
+  expect column(tab, 4) == ["Thu 23:35", "Fri 02:05", "Fri 12:05", "Fri 14:35"]
+}
+
+test "the copy to recover to is the newest that has arrived, and not the last to arrive" {
+  tab = open_log("/?week=4&from=6734&to=6764&service=intensive_care&hide=records.orders")
+  expect column(tab, 1) == List.filled(4, "Bedside monitors")
+  expect column(tab, 4) == ["Fri 15:21", "Fri 16:09", "Fri 16:21", "Fri 16:33"]
 }
