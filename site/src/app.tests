@@ -2,6 +2,7 @@ import test_tabs { BrowserTab, becomes_true, css, open_tab, wait }
 import ./bookmark
 import ./chart_checks { expect_charts }
 import ./figure_checks { expect_figures }
+import ./log_checks { expect_log }
 import ./oracle { Selection }
 
 with test_tabs
@@ -61,5 +62,6 @@ test "random use breaks nothing, and leaves every figure and chart true" {
     chosen = settle(tab)
     expect_figures(tab, chosen, any_order: true)
     expect_charts(tab, chosen)
+    expect_log(tab, chosen)
   }
 }

@@ -4,6 +4,7 @@ import test_tabs { css, open_tab }
 import ./bar_checks
 import ./chart_checks { expect_charts, services_shown }
 import ./figure_checks { expect_figures }
+import ./log_checks { expect_log }
 import ./oracle { Selection }
 import ./rules/network { Link }
 
@@ -51,6 +52,7 @@ fn expect_page(chosen: Selection) {
   tab = open_tab(address_of(chosen))
   expect_figures(tab, chosen)
   expect_charts(tab, chosen)
+  expect_log(tab, chosen)
 
   shown = services_shown(tab)
   for system in chosen.hidden { tab.click("Remove: {system.label}") }

@@ -1,6 +1,52 @@
 // Reads the transfer log back from the page and from its file.
+import test_tabs { BrowserTab, css }
+import ./invented/replication
+import ./oracle { Selection }
+import ./rules/clock
 import ./rules/network { System }
 import ./rules/transfers { Outcome, Transfer }
+
+// This begins and ends with the table of missed targets showing.
+pub fn expect_log(tab: BrowserTab, chosen: Selection) {
+  tab.click("Transfer log")
+  tab.click("Download CSV")
+  in_file = read_file(tab.downloads().last()?.text() else panic("a file was downloaded"))
+  expect_restore_points(in_file, chosen)
+
+  listed = oracle.listed(chosen)
+  expect in_file == listed
+  if listed.is_empty() {
+    expect tab.is_visible("No transfer is in view.")
+  } else {
+    first_page = listed[..min(listed.size, 10)]
+    expect tab.texts(css("#details td")) == first_page.flat_map(cells)
+    expect tab.is_visible("1–{first_page.size} of {listed.size.with_commas()}")
+  }
+
+  tab.click("Missed targets")
+}
+
+fn expect_restore_points(in_file: [Transfer], chosen: Selection) {
+  log = replication.invent_week(chosen.week).log.filter(sent => sent.taken < chosen.to)
+  for system in chosen.covered_systems() {
+    from_file = in_file.filter(sent => sent.system == system)
+    from_log = log.filter(sent => sent.system == system)
+    for minute in chosen.counted_minutes() {
+      expect oracle.age(from_file, minute) == oracle.age(from_log, minute)
+    }
+  }
+}
+
+pub fn cells(sent: Transfer) -> List<Text> {
+  [
+    sent.system.label,
+    sent.system.link.label,
+    sent.outcome.name,
+    clock.day_and_time(sent.taken),
+    clock.day_and_time(sent.ended),
+    clock.duration(sent.ended - sent.taken),
+  ]
+}
 
 pub fn read_file(file: Str) -> List<Transfer> {
   file.lines()[1..].map(line => {

@@ -41,7 +41,7 @@ pub fn ages(week: Int, service: Service, system: System, from: Int, to: Int) -> 
   })
 }
 
-fn age(log: [Transfer], minute: Int) -> Int {
+pub fn age(log: [Transfer], minute: Int) -> Int {
   var newest = -1440
   for sent in log {
     if sent.outcome == :arrived and sent.ended <= minute { newest = max(newest, sent.taken) }
@@ -70,6 +70,39 @@ pub fn Selection.services(self) -> List<Service> {
 
 pub fn Selection.has_hour_of(self, minute: Int) -> Bool {
   @hours.is_empty() or @hours.has(minute / 60 % 24)
+}
+
+pub fn Selection.counted_minutes(self) -> List<Int> {
+  List.filled_by(@to - @from, it => @from + it).filter(minute => @has_hour_of(minute))
+}
+
+// The systems whose transfers belong in the transfer log.
+pub fn Selection.covered_systems(self) -> List<System> {
+  System.all.filter(
+    system => not @hidden.has(system) and @services().any(it => it.systems().has(system))
+  )
+}
+
+// Each counted minute calls for the copies that are crossing in it, and the newest that's arrived.
+pub fn listed(chosen: Selection) -> List<Transfer> {
+  log = replication.invent_week(chosen.week).log
+  var wanted = Set<Transfer>()
+  for system in chosen.covered_systems() {
+    own = log.filter(sent => sent.system == system and sent.taken < chosen.to)
+    for minute in chosen.counted_minutes() {
+      var newest: Transfer? = none
+      for sent in own {
+        if sent.taken <= minute <= sent.ended { wanted.add(sent) }
+        if sent.outcome == :arrived and sent.ended <= minute {
+          if sent.taken >= (newest?.taken else sent.taken) { newest = sent }
+        }
+      }
+
+      if newest is some(sent) { wanted.add(sent) }
+    }
+  }
+
+  log.filter(sent => wanted.has(sent))
 }
 
 // Returns each system that's behind a miss and its minutes, with the most first.

@@ -1,19 +1,34 @@
 // The part of the transfer log that a filter selects.
 import csv
 import ./clock
+import ./network { System }
 import ./report { Filter }
-import ./transfers { Transfer }
+import ./transfers { Transfer, restore_points }
 
-// A transfer is listed if it was taken, on its way or ending in one of the period's minutes.
-pub fn select(log: [Transfer], filter: Filter) -> List<Transfer> {
-  // None that bears on a counted minute is left out, whether it arrived or failed.
-  claim every sent in log {
-    if not filter.hidden.has(sent.system)
-        and (if filter.service is some(service) { service.systems().has(sent.system) })
-        and (any minute in sent.taken..=sent.ended { filter.period.has(minute) }) {
-      result.has(sent)
+spec fn is_covered(system: System, filter: Filter) -> Bool {
+  not filter.hidden.has(system)
+    and (if filter.service is some(service) { service.systems().has(system) })
+}
+
+// At `minute`, the copy has fully arrived, and no newer one of its system has.
+spec fn is_newest(sent: Transfer, log: [Transfer], minute: Int) -> Bool {
+  sent.outcome == :arrived and sent.ended <= minute and every other in log {
+    if other.system == sent.system and other.outcome == :arrived and other.ended <= minute {
+      other.taken <= sent.taken
     }
   }
+}
+
+spec fn is_listed(sent: Transfer, log: [Transfer], filter: Filter) -> Bool {
+  is_covered(sent.system, filter) and any minute in 0..clock.week {
+    filter.period.has(minute)
+      and (sent.taken <= minute <= sent.ended or is_newest(sent, log, minute))
+  }
+}
+
+pub fn select(log: [Transfer], filter: Filter) -> List<Transfer> {
+  // None is missing, extra or repeated, and they keep the log's order.
+  claim result == log.filter(sent => is_listed(sent, log, filter))
 
   relied_on = filter.service.map(service => service.systems())
   log.filter(
@@ -29,6 +44,18 @@ fn touches(sent: Transfer, filter: Filter) -> Bool {
   }
 
   false
+}
+
+// What's listed backs up the figures: it gives the same restore points as the whole log does.
+pub proof fn listing_gives_the_same_restore_point(
+  log: [Transfer],
+  filter: Filter,
+  system: System,
+  minute: Int,
+) {
+  require is_covered(system, filter) and filter.period.has(minute)
+  claim restore_points(select(log, filter), system, clock.week)[minute]
+    == restore_points(log, system, clock.week)[minute]
 }
 
 pub fn to_csv(log: [Transfer]) -> Text {

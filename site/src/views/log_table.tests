@@ -1,6 +1,6 @@
 import test_tabs { BrowserTab, css, open_tab }
 import ../invented/replication
-import ../log_checks { read_file }
+import ../log_checks { cells, read_file }
 import ../oracle { friday, saturday }
 
 with test_tabs
@@ -20,17 +20,6 @@ test "the log lists the selection's transfers, sorts them, and downloads them al
 
   tab.click("Download CSV")
   expect tab.downloads().map(file => file.text().lines().size) == [log.size + 1]
-}
-
-fn cells(sent: Transfer) -> List<Text> {
-  [
-    sent.system.label,
-    sent.system.link.label,
-    sent.outcome.name,
-    clock.day_and_time(sent.taken),
-    clock.day_and_time(sent.ended),
-    clock.duration(sent.ended - sent.taken),
-  ]
 }
 
 test "the table and the file have just the selection's transfers, with those that failed" {
