@@ -14,7 +14,6 @@ It's written in Stet, whose pages are experimental, and it has only been tried i
 - **Should a failure between two whole minutes count?** Loss is measured at the start of each minute, so one just before a copy arrives could lose up to a minute more than the peak that's shown. Measuring at each minute's end would add about 3% to the missed minutes of the 52 weeks, and five times a service's day would go from "met" to missed.
 - **Who takes a minute when two systems are equally stale?** The one that the service lists first does, which decides about one missed minute in 400. They could share it.
 - **Should a link be charged when it wasn't at fault?** It's charged with all its systems' minutes, so an upgrade of the patient index counts against Metro fiber. The page could set apart the minutes in which no copy was on its way.
-- **Should the transfer log list the copy that a service would recover to?** It lists only the transfers that touch a counted minute, so that copy is left out if it arrived earlier.
 - **Should a new selection turn the tables back to their first page?** They keep their page, so the longest stretches may be on an earlier one. Their tab, order and page aren't in the address, and a reload resets them.
 - **Should a pinned minute have its own way to be cleared?** Only another week or "Clear filters" clears it, and that button is disabled when nothing is filtered.
 
@@ -43,7 +42,7 @@ So are these:
 - **"Alone" is the minutes won back by fixing only that system.** If the other systems' copies stay as they were, and that one is never late for any service that relies on it, the selection's missed minutes fall by exactly that many. It says nothing of a partial fix, or of mending a link that other systems share. (repairs.stet)
 - **A stretch over target is one service's unbroken run of missed minutes.** It couldn't be a minute longer at either end, and each missed minute is in exactly one. Its peak is its highest loss, and it names just the systems that were stalest in it. (episodes.stet)
 - **The worst loss** is the largest multiple of its own service's target. (scores.stet)
-- **The transfer log leaves out no copy** that was taken, on its way or ending in a counted minute, if its system is in view and the chosen service relies on it. (listing.stet)
+- **The transfer log lists just the transfers that it should,** by the rule below, with none missing, extra or repeated. For each system that it covers, they alone give the same restore point as the whole log, at every counted minute. Putting them in the table and the file is only tested. (listing.stet)
 
 ## Where the proofs stop
 
@@ -51,7 +50,7 @@ They end at the values that the rules return. They don't cover the code that pas
 
 ## What's only tested
 
-Page tests read back the figures, the ranking, the stretches and the charts, and compare them with a slow, separate reading of the log in oracle.tests. They share the invented log, network.stet and the wording of times with the page.
+Page tests read back the figures, the ranking, the stretches, the charts, the transfer log's first page and count, and its whole file, and compare them with a slow, separate reading of the log in oracle.tests. They also work out the restore points again from the file alone. They share the invented log, network.stet and the wording of times with the page.
 
 - dashboard.tests does that in each of the 52 weeks, for a span, hours, a service and hidden systems that are drawn at random, the same ones on each run. It then brings every system into view, and puts them all out of it, and checks that none of a service's figures or charts has changed.
 - It also measures the links' and hours' bars in pixels, in eight selections, with no system, some and all out of view.
@@ -61,7 +60,7 @@ These have tests, and no proof from end to end:
 
 - The sums in the summary, the sawtooths' paths and colors, and the lengths of the bars.
 - The order of a stretch's systems, and which comes first when ranks or worst losses tie.
-- That no other transfers are listed, and how many copies are on the way.
+- How many copies are on the way.
 - Brushing, keys, replay, the address and the CSV file.
 - The invented logs.
 
@@ -72,6 +71,7 @@ These have tests, and no proof from end to end:
 - The address is written at each change, but it can be about a second behind after a long drag or a held key, since browsers limit how often it changes. "Copy link" doesn't wait for it.
 - The log opens on the Sunday before the week, with both sites holding the same data.
 - A span or a choice of hours limits which minutes are counted. The loss in each is still measured from the whole log, but a stretch over target ends where the counted minutes do. If no minute is counted, the page says so, and doesn't say that targets were met.
+- The transfer log and its file cover the systems that are in view and that the chosen service, if there is one, relies on. They list a transfer, once, if in some counted minute it was taken, on its way or ending, or was its system's newest fully arrived copy, however long before that it arrived. If no minute is counted, nothing is listed.
 - A system that's out of view leaves the ranking, the transfer log and an opened service's lanes. It's still named wherever it explains a service's loss.
 
 ## The code

@@ -26,20 +26,55 @@ spec fn is_listed(sent: Transfer, log: [Transfer], filter: Filter) -> Bool {
   }
 }
 
+// A transfer is listed if, in some counted minute, it was taken, on its way or ending, or was its
+// system's newest copy at the recovery site.
 pub fn select(log: [Transfer], filter: Filter) -> List<Transfer> {
   // None is missing, extra or repeated, and they keep the log's order.
   claim result == log.filter(sent => is_listed(sent, log, filter))
 
   relied_on = filter.service.map(service => service.systems())
+  points = System.all.map(system => restore_points(log, system, clock.week))
+  prove every sent in log {
+    every minute, point in points[Int(sent.system)] {
+      is_newest(sent, log, minute)
+        == (sent.outcome == :arrived and sent.ended <= minute and point <= sent.taken)
+    }
+  }
+
   log.filter(
     sent => not filter.hidden.has(sent.system)
       and (relied_on?.has(sent.system) else true)
-      and touches(sent, filter)
+      and (touches(sent, filter) or is_restored_from(sent, points[Int(sent.system)], filter))
   )
 }
 
 fn touches(sent: Transfer, filter: Filter) -> Bool {
+  claim result == any minute in sent.taken..=sent.ended { filter.period.has(minute) }
+
   for minute in sent.taken..=sent.ended {
+    if filter.period.has(minute) { return true }
+  }
+
+  false
+}
+
+// Whether a failure in some counted minute would go back to this copy. `points` are its system's.
+fn is_restored_from(sent: Transfer, points: [Int], filter: Filter) -> Bool {
+  require points.size == clock.week
+  proved require every later, point in points {
+    every earlier in 0..later { points[earlier] <= point }
+  }
+
+  claim result
+    == (sent.outcome == :arrived and any minute in 0..clock.week {
+      filter.period.has(minute) and sent.ended <= minute and points[minute] <= sent.taken
+    })
+
+  if sent.outcome == :failed { return false }
+  span = filter.period.span
+  for minute in max(sent.ended, span.from)..span.to {
+    // Once a newer copy has arrived, this one is never the newest again.
+    if points[minute] > sent.taken { return false }
     if filter.period.has(minute) { return true }
   }
 

@@ -9,8 +9,24 @@ const log = [
 
 fn times(filter: Filter) -> List<Int> { select(log, filter).map(sent => sent.taken) }
 
-expect times(Filter { period: Period { span: Span { from: 60, to: 120 } } }) == [10, 50]
-expect times(Filter { period: Period { hours: [2] } }) == [10, 120]
+expect times(Filter { period: Period { span: Span { from: 60, to: 120 } } }) == [0, 10, 50]
+expect times(Filter { period: Period { hours: [2] } }) == [0, 10, 120]
 expect times(Filter { service: :surgery }) == [0, 50, 120]
 expect times(Filter { hidden: [:blood] }) == [10]
+expect times(Filter { period: Period { hours: [3] } }) == [10, 120]
+expect times(Filter { period: Period { span: Span { from: 0, to: 60 }, hours: [3] } }).is_empty()
 expect to_csv(log).lines()[3] == "Blood bank,Internet VPN,Mon 00:50,Mon 01:00,failed,50,60"
+
+test "a copy that's overtaken, or replaced as the span begins, is never the newest in it" {
+  copies = [
+    Transfer { system: :blood, taken: -9, ended: -5 },
+    Transfer { system: :blood, taken: 10, ended: 50 },
+    Transfer { system: :blood, taken: 20, ended: 30 },
+    Transfer { system: :blood, taken: 40, ended: 45, outcome: :failed },
+    Transfer { system: :blood, taken: 95, ended: 100 },
+  ]
+
+  (from, listed) = each((0, [-9, 10, 20][..]), (60, [20][..]), (100, [95][..]))
+  filter = Filter { period: Period { span: Span { from, to: from + 30 } } }
+  expect select(copies, filter).map(sent => sent.taken) == listed
+}

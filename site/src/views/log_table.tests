@@ -1,7 +1,6 @@
 import test_tabs { BrowserTab, css, open_tab }
-import ../invented/replication
 import ../log_checks { cells, read_file }
-import ../oracle { friday, saturday }
+import ../oracle { Selection, friday, saturday }
 
 with test_tabs
 
@@ -10,9 +9,14 @@ test "the log lists the selection's transfers, sorts them, and downloads them al
   tab.click(css("#lane-surgery button"))
   tab.click("Metro fiber")
   tab.click("Transfer log")
-  log = replication.invent_week(4).log.filter(
-    sent => sent.system is :schedule | :blood and sent.taken < saturday and sent.ended >= friday
-  )
+  log = oracle.listed(Selection {
+    week: 4,
+    from: friday,
+    to: saturday,
+    service: :surgery,
+    hidden: [:records],
+  })
+
   expect tab.texts(css("#details td"))[..6] == cells(log[0])
 
   for _ in 0..2 { tab.click("On the way") }
@@ -26,8 +30,7 @@ test "the table and the file have just the selection's transfers, with those tha
   tab = open_tab("/?from=1440&to=2880&hours=15.16&service=imaging&hide=index")
   tab.click("Transfer log")
   (from, to) = (1440 + 15 * 60, 1440 + 17 * 60)
-  log = replication.invent_week(4).log
-    .filter(sent => sent.system is :images | :reports and sent.taken < to and sent.ended >= from)
+  log = oracle.listed(Selection { week: 4, from, to, service: :imaging, hidden: [:index] })
   expect log.any(sent => sent.outcome == :failed)
   expect tab.texts(css("#details td")) == log.flat_map(cells)
 
