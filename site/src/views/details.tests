@@ -1,4 +1,5 @@
-import test_tabs { BrowserTab, css, open_tab }
+import test_tabs { BrowserTab, css, open_tab, wait }
+import ../gestures { drag, lane_chart, point, text, week_chart }
 
 with test_tabs
 
@@ -31,4 +32,92 @@ test "unticking a link turns the transfer log back to its first page, in the sam
   tab.click("Microwave")
   expect tab.has_text(css("#details"), "1–10 of")
   expect rows(tab) == rows(fresh)
+}
+
+// Each way to use the rest of the page. The ones that change the selection come first.
+type Step =
+  | week
+  | brush
+  | slider
+  | zoom
+  | hour
+  | all_hours
+  | service
+  | link
+  | hide
+  | show
+  | clear
+  | point
+  | click_lane
+  | scrub
+  | nudge
+  | replay
+
+fn Step.selects(self) -> Bool { Int(self) <= Int(Step.clear) }
+
+fn take_step(tab: BrowserTab, step: Step) {
+  match step {
+    :week => tab.type("Invented week", "Invented week 5")
+    :brush => drag(tab, week_chart(), 9000, 9600)
+    :slider => tab.type("Start, in minutes from Monday", "90")
+    :zoom => tab.click("Zoom out")
+    :hour => tab.click(css("#hour-17"))
+    :all_hours => tab.click("Count all hours")
+    :service => tab.click(css("#lane-imaging button"))
+    :link => tab.click("Microwave")
+    :hide => tab.click("Hide Patient index")
+    :show => tab.click("Remove: Blood bank")
+    :clear => tab.click("Clear filters")
+    :point => point(tab, lane_chart("surgery"), 3000)
+    :click_lane => drag(tab, lane_chart("surgery"), 3000, 3000)
+    :scrub => tab.type("Moment of failure", "3000")
+    :nudge => tab.press_in("Copy link", ".")
+    :replay => tab.click("Replay")
+  }
+
+  wait(200ms)
+}
+
+fn settings(tab: BrowserTab) -> List<Text> {
+  tab.texts(css("#details [aria-selected=true], #details [aria-sort=ascending]"))
+    + [tab.value("Rows per page")]
+}
+
+fn figures(tab: BrowserTab) -> List<Text> {
+  tab.texts(css("#span, #summary, .service .name, #links, #ranking"))
+}
+
+test "either table goes back to page 1 just when the selection changes, and keeps its settings" {
+  set_time_limit(120s)
+  (table, column) = each(("Missed targets", "Peak loss"), ("Transfer log", "On the way"))
+  step = each(Step.all)
+  hours = List.filled_by(23, hour => "{hour}").join(".")
+  tab = open_tab("/?week=4&from=0&to=9000&hours={hours}&hide=blood&at=90")
+  (address, before) = (tab.address(), figures(tab))
+  tab.click(table)
+  tab.click(column)
+  tab.type("Rows per page", "25")
+  turn_to(tab, 2)
+  expect tab.address() == address and figures(tab) == before
+
+  moment = text(tab, "#moment")
+  take_step(tab, step)
+  expect text(tab, "#details [aria-current]") == if step.selects() { "1" } else { "2" }
+  expect settings(tab) == [table, column, "25"]
+  if not step.selects() {
+    expect text(tab, "#moment") != moment and figures(tab) == before
+  }
+}
+
+test "turning back to page 1 doesn't scroll away from the filter that was clicked" {
+  tab = open_tab(whole_week)
+  tab.resize(1280, 500)
+  tab.click("Transfer log")
+  turn_to(tab, 2)
+  tab.hover(css("#hour-17"))
+  before = tab.bounding_box(css("#hour-17"))
+  tab.click(css("#hour-17"))
+  wait(1s)
+  expect text(tab, "#details [aria-current]") == "1"
+  expect tab.bounding_box(css("#hour-17")) == before
 }
