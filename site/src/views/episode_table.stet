@@ -8,6 +8,7 @@ import ../failure
 import ../rules/clock
 import ../rules/episodes { Episode }
 import ../rules/network { Link }
+import ./paging { paging }
 
 data Row {
   service: Text,
@@ -51,15 +52,15 @@ fn inspect(row: Row) {
 }
 
 pub view EpisodeTable() {
-  var query = data_table.Query { page_size: 10 }
+  live pages = paging()
   live rows = episodes.join(dashboard.figures.misses).map(row_of)
   live table = data_table.table(
     @rows,
     row => "{row.service} {row.from}",
     columns,
-    @query,
+    @pages.query,
     default_sort: "-minutes",
-    on.query: @query = value,
+    on.query: @pages.set(value),
   )
   live why_empty = if dashboard.figures.counts_nothing() {
     "None of the chosen hours is in this span."

@@ -6,6 +6,7 @@ import ../rules/clock
 import ../rules/listing
 import ../rules/network { Link }
 import ../rules/transfers { Outcome, Transfer }
+import ./paging { paging }
 
 data Row { system: Text, link: Link, outcome: Outcome, taken: Int, ended: Int, transit: Int }
 Row is fields.Fields
@@ -25,15 +26,15 @@ fn row_of(sent: Transfer) -> Row {
 }
 
 pub view LogTable() {
-  var query = data_table.Query { page_size: 10 }
+  live pages = paging()
   live rows = listing.select(dashboard.week.log, dashboard.filter).map(row_of)
   live table = data_table.table(
     @rows,
     row => "{row.system} {row.taken}",
     columns,
-    @query,
+    @pages.query,
     default_sort: "taken",
-    on.query: @query = value,
+    on.query: @pages.set(value),
   )
 
   <data_table.Table
