@@ -105,3 +105,22 @@ test "anywhere in a minute, pointing and clicking pick that minute" {
     }
   }
 }
+
+test "Unpin goes back to the worst moment, though nothing is filtered" {
+  tab = open_tab("/?week=4&from=0&to=10080&at=90")
+  expect text(tab, "#moment") == "Had it failed Mon 01:30"
+  tab.click("Unpin")
+  expect text(tab, "#moment") == "Had it failed Fri 15:05"
+  expect tab.address() == "/?week=4&from=0&to=10080" and tab.is_disabled("Unpin")
+}
+
+test "the key for Unpin stops a replay, and keeps the filters" {
+  tab = open_tab("/?week=4&from=5760&to=7200&service=surgery")
+  tab.click("Replay")
+  wait(1s)
+  tab.press("u")
+  wait(1s)
+  expect text(tab, "#moment") == "Had it failed Fri 15:16" and tab.is_visible("Replay")
+  expect tab.address() == "/?week=4&from=5760&to=7200&service=surgery"
+  expect tab.texts(css("#span, #summary .value"))[..2] == ["Fri 00:00 to 24:00", "236"]
+}
