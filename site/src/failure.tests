@@ -1,6 +1,6 @@
 import random
 import test_tabs { BrowserTab, css, open_tab, wait }
-import ./gestures { lane_chart, text }
+import ./gestures { drag, lane_chart, text }
 import ./oracle { friday }
 import ./rules/clock
 import ./rules/network { Service }
@@ -123,4 +123,46 @@ test "the key for Unpin stops a replay, and keeps the filters" {
   expect text(tab, "#moment") == "Had it failed Fri 15:16" and tab.is_visible("Replay")
   expect tab.address() == "/?week=4&from=5760&to=7200&service=surgery"
   expect tab.texts(css("#span, #summary .value"))[..2] == ["Fri 00:00 to 24:00", "236"]
+}
+
+type Pinning = address | outside_span | outside_week | lane | slider | key | replay | paused_replay
+
+fn pin_by(tab: BrowserTab, pinning: Pinning, unpinned: Str) {
+  match pinning {
+    :address => tab.visit("{unpinned}&at={friday}")
+    :outside_span => tab.visit("{unpinned}&at=90")
+    :outside_week => tab.visit("{unpinned}&at=-5")
+
+    // This leaves the pointer resting on the lane.
+    :lane => drag(tab, lane_chart("emergency"), friday + 60, friday + 60)
+    :slider => tab.type("Moment of failure", "{friday + 60}")
+    :key => tab.press(",")
+    :replay => tab.click("Replay")
+    :paused_replay => for label in ["Replay", "Pause"] { tab.click(label) }
+  }
+}
+
+test "however a minute was pinned, Unpin leaves the page as though it never had been" {
+  set_time_limit(120s)
+  unpinned = "/?week=4&from={friday}&to={friday + 1200}&hours=1.14&service=surgery&hide=blood"
+  tab = open_tab(unpinned)
+  (shown, figures) = (text(tab, "main"), text(tab, "#summary, .service .name, #ranking"))
+  pin_by(tab, each(Pinning.all), unpinned)
+  expect text(tab, "#summary, .service .name, #ranking") == figures
+  expect tab.is_enabled("Unpin")
+
+  if each(false, true) { tab.press("u") } else { tab.click("Unpin") }
+  wait(1s)
+  expect text(tab, "main") == shown and tab.is_disabled("Unpin")
+  expect tab.value("Moment of failure") == "{friday + 899}"
+  expect tab.address() == unpinned
+  tab.click("Copy link")
+  expect (tab.copied() else "").ends_with(unpinned)
+}
+
+test "pointing isn't pinning, so there's nothing to unpin" {
+  tab = open_tab("/")
+  tab.point_at(lane_chart("emergency"), F64(friday) + 60.5, -10.0)
+  tab.press("u")
+  expect moment(tab) == "Fri 01:00" and tab.is_disabled("Unpin")
 }

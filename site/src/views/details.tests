@@ -52,6 +52,7 @@ type Step =
   | scrub
   | nudge
   | replay
+  | unpin
 
 fn Step.selects(self) -> Bool { Int(self) <= Int(Step.clear) }
 
@@ -73,6 +74,7 @@ fn take_step(tab: BrowserTab, step: Step) {
     :scrub => tab.type("Moment of failure", "3000")
     :nudge => tab.press_in("Copy link", ".")
     :replay => tab.click("Replay")
+    :unpin => tab.click("Unpin")
   }
 
   wait(200ms)
