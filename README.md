@@ -14,12 +14,11 @@ It's written in Stet, whose pages are experimental, and it has only been tried i
 - **Should a failure between two whole minutes count?** Loss is measured at the start of each minute, so one just before a copy arrives could lose up to a minute more than the peak that's shown. Measuring at each minute's end would add about 3% to the missed minutes of the 52 weeks, and five times a service's day would go from "met" to missed.
 - **Who takes a minute when two systems are equally stale?** The one that the service lists first does, which decides about one missed minute in 400. They could share it.
 - **Should a link be charged when it wasn't at fault?** It's charged with all its systems' minutes, so an upgrade of the patient index counts against Metro fiber. The page could set apart the minutes in which no copy was on its way.
-- **Should a pinned minute have its own way to be cleared?** Only another week or "Clear filters" clears it, and that button is disabled when nothing is filtered.
 
 ## Using it
 
 - **Brush** the week's sawtooth by dragging, or click a day or an incident. The services, links, hours, ranking and tables all follow. Drag across a service's lane to zoom further, or press `s` or `e` to start or end the span at the moment of failure.
-- **Point** at a lane to see what a failure at that minute would have lost, with the stalest system and when its copy was taken. Click to pin the minute, or press Replay.
+- **Point** at a lane to see what a failure at that minute would have lost, with the stalest system and when its copy was taken. Click to pin the minute, or press Replay. Unpin lets it go.
 - **Click a service** to filter by it, and to see each of its systems and the copies that they sent.
 - **Click hours** to count only those. **Untick a link**, or hide a system, to put it out of view.
 - The tables list each stretch over target, and the transfer log, which can be downloaded.
@@ -60,7 +59,7 @@ These have tests, and no proof from end to end:
 - The sums in the summary, the sawtooths' paths and colors, and the lengths of the bars.
 - The order of a stretch's systems, and which comes first when ranks or worst losses tie.
 - How many copies are on the way.
-- Brushing, keys, replay, the tables' pages, the address and the CSV file.
+- Brushing, keys, pinning, replay, the tables' pages, the address and the CSV file.
 - The invented logs.
 
 ## Where the brief is silent
@@ -72,6 +71,7 @@ These have tests, and no proof from end to end:
 - A span or a choice of hours limits which minutes are counted. The loss in each is still measured from the whole log, but a stretch over target ends where the counted minutes do. If no minute is counted, the page says so, and doesn't say that targets were met.
 - The transfer log and its file cover the systems that are in view and that the chosen service, if there is one, relies on. They list a transfer, once, if in some counted minute it was taken, on its way or ending, or was its system's newest fully arrived copy, however long before that it arrived. If no minute is counted, nothing is listed.
 - Any change of week, span, hours, service or systems in view turns either table back to page 1, and keeps its tab, order and rows per page. Pointing, pinning and replay leave the page alone. None of these settings is in the address, so a reload resets them.
+- Unpin, or the key `u`, works whenever a minute is pinned, even one outside the span. It stops any replay, takes the pin out of the address and the copied link, and puts the moment of failure back at the selection's worst. It changes no filter. Another week or "Clear filters" also clears the pin.
 - A system that's out of view leaves the ranking, the transfer log and an opened service's lanes. It's still named wherever it explains a service's loss.
 
 ## The code

@@ -17,6 +17,7 @@ pub table Action | label: Str                      | keys: Str {
   start_here     | "Start the span at that minute" | "s"
   end_here       | "End the span with that minute" | "e"
   replay         | "Replay or pause"               | "p"
+  unpin          | "Unpin"                         | "u"
   help           | "How it works"                  | "?"
 }
 
@@ -40,6 +41,7 @@ pub fn run(chosen: Action) {
     :start_here => dashboard.show_span(brush.with_start(span, failure.minute))
     :end_here => dashboard.show_span(brush.with_end(span, failure.minute + 1))
     :replay => failure.toggle_replay()
+    :unpin => failure.return_to_worst()
     :help => @shows_help = true
   }
 }

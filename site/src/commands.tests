@@ -42,6 +42,7 @@ test "the help opens and closes" {
   tab = open_tab("/")
   tab.press("?")
   expect tab.count(css("dialog li")) == 4
+  expect tab.has_text(css("dialog dl"), "Unpin") and tab.texts(css("dialog kbd")).has("U")
   tab.press("escape")
   expect tab.count(css("dialog li")) == 0
 }

@@ -36,6 +36,13 @@ pub fn unpin() {
   @pinned = none
 }
 
+// The pointer may still be resting where it pinned the minute, so its preview ends too.
+pub fn return_to_worst() {
+  if @pinned is none { return }
+  unpin()
+  end_hover()
+}
+
 pub fn toggle_replay() {
   if replay.running { replay.stop() } else { replay() }
 }

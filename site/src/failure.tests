@@ -122,7 +122,8 @@ test "the key for Unpin stops a replay, and keeps the filters" {
   wait(1s)
   expect text(tab, "#moment") == "Had it failed Fri 15:16" and tab.is_visible("Replay")
   expect tab.address() == "/?week=4&from=5760&to=7200&service=surgery"
-  expect tab.texts(css("#span, #summary .value"))[..2] == ["Fri 00:00 to 24:00", "236"]
+  expect text(tab, "#span") == "Fri 00:00 to 24:00"
+  expect tab.texts(css("#summary .value"))[0] == "236"
 }
 
 type Pinning = address | outside_span | outside_week | lane | slider | key | replay | paused_replay

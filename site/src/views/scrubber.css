@@ -1,5 +1,6 @@
 .scrubber { align-items: center; padding-top: 8px; border: 0 }
-button { justify-self: start; min-width: 6.5em }
+.buttons { display: flex; flex-wrap: wrap; gap: 6px }
+button { min-width: 6.5em }
 
 /* The slider overhangs the charts by half a thumb, so that the thumb is under their cursor. */
 input { width: calc(100% + 16px); max-width: none; margin: 0 -8px }

@@ -6,13 +6,18 @@ import ../rules/clock
 
 pub view Scrubber() {
   <div class="lane scrubber">
-    <button class="small" on.click={failure.toggle_replay()}>
-      if failure.replay.running {
-        <Icon name={icons.pause}/>"Pause"
-      } else {
-        <Icon name={icons.play}/>"Replay"
-      }
-    </button>
+    <div class="buttons">
+      <button class="small" on.click={failure.toggle_replay()}>
+        if failure.replay.running {
+          <Icon name={icons.pause}/>"Pause"
+        } else {
+          <Icon name={icons.play}/>"Replay"
+        }
+      </button>
+      <button class="small" disabled={failure.pinned is none} on.click={failure.return_to_worst()}>
+        <Icon name={icons.pin_off}/>"Unpin"
+      </button>
+    </div>
     <input
       type="range"
       aria-label="Moment of failure"
