@@ -1,6 +1,6 @@
 import random
 import test_tabs { css, open_tab }
-import ./gestures { drag, lane_chart, text }
+import ./gestures { drag, lane_chart, start_drag, text, week_chart }
 import ./rules/clock
 
 with test_tabs
@@ -119,4 +119,11 @@ test "the keys can select any span that a drag can" {
 
   expect text(tab, "#span") == clock.stretch(from, from + length)
   expect text(tab, "#span, #summary") == dragged
+}
+
+test "pinning a minute by key keeps the span that's being brushed" {
+  tab = open_tab("/")
+  start_drag(tab, week_chart(), 1500, 2400)
+  tab.press(".")
+  expect text(tab, "#span") == "Tue 01:00 to 16:00"
 }
