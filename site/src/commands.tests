@@ -1,6 +1,6 @@
 import random
-import test_tabs { css, open_tab }
-import ./gestures { drag, lane_chart, start_drag, text, week_chart }
+import test_tabs { css, open_tab, wait }
+import ./gestures { drag, lane_chart, point, start_drag, text, week_chart }
 import ./rules/clock
 
 with test_tabs
@@ -126,4 +126,27 @@ test "pinning a minute by key keeps the span that's being brushed" {
   start_drag(tab, week_chart(), 1500, 2400)
   tab.press(".")
   expect text(tab, "#span") == "Tue 01:00 to 16:00"
+}
+
+test "during a drag, a key that moves only the moment changes no figure, and the drag goes on" {
+  set_time_limit(120s)
+  tab = open_tab("/?at=2000")
+  start_drag(tab, week_chart(), 1500, 2400)
+  figures = "#span, #summary, .service .name, #ranking"
+  (before, moment) = (text(tab, figures), text(tab, "#moment"))
+  tab.press(each(",", ".", "p", "u"))
+  wait(200ms)
+  expect text(tab, figures) == before and text(tab, "#moment") != moment
+  point(tab, week_chart(), 2460)
+  tab.pointer_up()
+  expect text(tab, "#span") == "Tue 01:00 to 17:00"
+}
+
+test "a key that moves the span abandons a drag first" {
+  tab = open_tab("/")
+  start_drag(tab, week_chart(), 1500, 2400)
+  tab.press("[")
+  point(tab, week_chart(), 2460)
+  tab.pointer_up()
+  expect text(tab, "#span") == "Thu 00:00 to 24:00"
 }
