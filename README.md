@@ -72,6 +72,7 @@ These have tests, and no proof from end to end:
 - The transfer log and its file cover the systems that are in view and that the chosen service, if there is one, relies on. They list a transfer, once, if in some counted minute it was taken, on its way or ending, or was its system's newest fully arrived copy, however long before that it arrived. If no minute is counted, nothing is listed.
 - Any change of week, span, hours, service or systems in view turns either table back to page 1, and keeps its tab, order and rows per page. Pointing, pinning and replay leave the page alone. None of these settings is in the address, so a reload resets them.
 - Unpin, or the key `u`, works whenever a minute is pinned, even one outside the span. It stops any replay, takes the pin out of the address and the copied link, and puts the moment of failure back at the selection's worst. It changes no filter. Another week or "Clear filters" also clears the pin.
+- The keys that pin, replay and unpin let a drag go on. Escape and the other shortcuts abandon it.
 - A system that's out of view leaves the ranking, the transfer log and an opened service's lanes. It's still named wherever it explains a service's loss.
 
 ## The code

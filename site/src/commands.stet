@@ -28,7 +28,8 @@ pub var shows_help = false
 pub fn close_help() { @shows_help = false }
 
 pub fn run(chosen: Action) {
-  dragging.cancel()
+  // Abandoning a drag puts the brush back, and moving the moment mustn't change the span.
+  if chosen is not :fail_sooner | :fail_later | :replay | :unpin { dragging.cancel() }
   span = copy dashboard.span
   match chosen {
     :earlier => dashboard.show_span(brush.shifted(span, -span.length()))
