@@ -9,12 +9,6 @@ It's written in Stet, whose pages are experimental, and it has only been tried i
     stet test --thorough --scripts    # runs the tests, some of them in Chromium
     stet release                      # writes the site to site/dist
 
-## Questions for the owner
-
-- **Should a failure between two whole minutes count?** Loss is measured at the start of each minute, so one just before a copy arrives could lose up to a minute more than the peak that's shown. Measuring at each minute's end would add about 3% to the missed minutes of the 52 weeks, and five times a service's day would go from "met" to missed.
-- **Who takes a minute when two systems are equally stale?** The one that the service lists first does, which decides about one missed minute in 400. They could share it.
-- **Should a link be charged when it wasn't at fault?** It's charged with all its systems' minutes, so an upgrade of the patient index counts against Metro fiber. The page could set apart the minutes in which no copy was on its way.
-
 ## Using it
 
 - **Brush** the week's sawtooth by dragging, or click a day or an incident. The services, links, hours, ranking and tables all follow. Drag across a service's lane to zoom further, or press `s` or `e` to start or end the span at the moment of failure.
@@ -25,6 +19,15 @@ It's written in Stet, whose pages are experimental, and it has only been tried i
 - There are 52 invented weeks. The address holds the week, the filters and the pinned minute, so a view can be shared. Press `?` for the keys.
 
 Color on a chart means minutes over target, and says which link the stalest system uses, whether or not the link was at fault. Each service's lane has its own scale.
+
+## Rules that the owner has settled
+
+- **Loss is measured at each whole minute,** since the log's times are no finer. A failure between two minutes could lose up to a minute more.
+- **A tied minute goes whole to the system that the service lists first.**
+- **A link carries all of its systems' minutes,** even when it wasn't at fault. So an upgrade of the patient index counts against Metro fiber.
+- **The transfer log has the copies that a service would recover to.** The table and the file cover the systems that are in view and that the chosen service, if there is one, relies on. They list a transfer, once, if in some counted minute it was taken, on its way or ending, or was its system's newest fully arrived copy, however long before that it arrived. If no minute is counted, nothing is listed.
+- **A new selection turns either table back to page 1.** Any change of week, span, hours, service or systems in view does that, and keeps the tab, order and rows per page. Pointing, pinning and replay leave the page alone. None of these settings is in the address, so a reload resets them.
+- **A pinned minute can be let go by itself.** Unpin, or the key `u`, works whenever a minute is pinned, even one outside the span. It stops any replay, takes the pin out of the address and the copied link, and puts the moment of failure back at the selection's worst. It changes no filter. Another week or "Clear filters" also clears the pin.
 
 ## Its rules, and what's proved
 
@@ -40,7 +43,7 @@ So are these:
 - **"Alone" is the minutes won back by fixing only that system.** If the other systems' copies stay as they were, and that one is never late for any service that relies on it, the selection's missed minutes fall by exactly that many. It says nothing of a partial fix, or of mending a link that other systems share. (repairs.stet)
 - **A stretch over target is one service's unbroken run of missed minutes.** It couldn't be a minute longer at either end, and each missed minute is in exactly one. Its peak is its highest loss, and it names just the systems that were stalest in it. (episodes.stet)
 - **The worst loss** is the largest multiple of its own service's target. (scores.stet)
-- **The transfer log lists just the transfers that it should,** by the rule below, with none missing, extra or repeated. For each system that it covers, they alone give the same restore point as the whole log, at every counted minute. Putting them in the table and the file is only tested. (listing.stet)
+- **The transfer log lists just the transfers that it should,** by the owner's rule above, with none missing, extra or repeated. For each system that it covers, they alone give the same restore point as the whole log, at every counted minute. Putting them in the table and the file is only tested. (listing.stet)
 
 ## Where the proofs stop
 
@@ -52,6 +55,7 @@ Page tests read back the figures, the ranking, the stretches, the charts, the tr
 
 - dashboard.tests does that in each of the 52 weeks, for a span, hours, a service and hidden systems that are drawn at random, the same ones on each run. It then brings every system into view, and puts them all out of it, and checks that none of a service's figures or charts has changed.
 - It also measures the links' and hours' bars in pixels, in eight selections, with no system, some and all out of view.
+- views/details.tests takes each kind of step from page 2 of each table, and failure.tests pins a minute in eight ways and unpins it. Both check that turning a page, pinning and unpinning change no missed minute, peak or rank. That isn't a claim, since the rules are given neither the page nor the pin.
 - app.tests makes the first comparison after every 15 of 150 random clicks, keys and reloads.
 
 These have tests, and no proof from end to end:
@@ -64,14 +68,10 @@ These have tests, and no proof from end to end:
 
 ## Where the brief is silent
 
-- Loss is measured at each whole minute, and a loss that's exactly on target meets it.
-- If two systems are equally stale, the minute goes to the one that the service lists first.
+- A loss that's exactly on target meets it.
 - The address is written at each change, but it can be about a second behind after a long drag or a held key, since browsers limit how often it changes. "Copy link" doesn't wait for it.
 - The log opens on the Sunday before the week, with both sites holding the same data.
 - A span or a choice of hours limits which minutes are counted. The loss in each is still measured from the whole log, but a stretch over target ends where the counted minutes do. If no minute is counted, the page says so, and doesn't say that targets were met.
-- The transfer log and its file cover the systems that are in view and that the chosen service, if there is one, relies on. They list a transfer, once, if in some counted minute it was taken, on its way or ending, or was its system's newest fully arrived copy, however long before that it arrived. If no minute is counted, nothing is listed.
-- Any change of week, span, hours, service or systems in view turns either table back to page 1, and keeps its tab, order and rows per page. Pointing, pinning and replay leave the page alone. None of these settings is in the address, so a reload resets them.
-- Unpin, or the key `u`, works whenever a minute is pinned, even one outside the span. It stops any replay, takes the pin out of the address and the copied link, and puts the moment of failure back at the selection's worst. It changes no filter. Another week or "Clear filters" also clears the pin.
 - The keys that pin, replay and unpin let a drag go on. Escape and the other shortcuts abandon it.
 - A system that's out of view leaves the ranking, the transfer log and an opened service's lanes. It's still named wherever it explains a service's loss.
 

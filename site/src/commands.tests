@@ -150,3 +150,10 @@ test "a key that moves the span abandons a drag first" {
   tab.pointer_up()
   expect text(tab, "#span") == "Thu 00:00 to 24:00"
 }
+
+test "the help says how finely loss is measured" {
+  tab = open_tab("/")
+  tab.click("How it works")
+  expect tab.has_text(css("dialog"), "Loss is measured at each whole minute")
+  expect tab.has_text(css("dialog"), "between two minutes could lose up to a minute more")
+}

@@ -17,6 +17,7 @@ pub view Links() {
     for link in Link.all {
       <LinkRow link={link} bar={@bars[Int(link)]} most={@most}/>
     }
+    <p class="hint">"A link carries all of its systems' minutes, even when it wasn't at fault."</p>
   </section>
 }
 

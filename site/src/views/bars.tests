@@ -75,3 +75,11 @@ test "an hour outside the span isn't said to have been within target" {
   tab = open_tab("/?from=6490&to=6553")
   expect tab.name_of(css("#hour-14")) == "14:00 to 15:00, not in this span"
 }
+
+test "a link carries the minutes of a system that stalled, and the panel says so" {
+  tab = open_tab("/")
+  tab.click("Upgrade")
+  stalled = oracle.misses(4, 2880, 4320).count(it => it.system == :index)
+  expect tab.texts(css("#links .minutes"))[0] == "{stalled} min"
+  expect tab.is_visible("A link carries all of its systems' minutes, even when it wasn't at fault.")
+}

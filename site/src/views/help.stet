@@ -31,6 +31,9 @@ pub view Help() {
         " Its minutes stay in every total, and are hatched in the bars."
       </li>
     </ul>
+    <p>
+      "Loss is measured at each whole minute, since the log's times are no finer. A failure between two minutes could lose up to a minute more."
+    </p>
     <h3>"Keys"</h3>
     <shortcuts.Sheet commands={commands.all}/>
   </dialog.Dialog>
