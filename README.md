@@ -29,6 +29,23 @@ Color on a chart means minutes over target, and says which link the stalest syst
 - **A new selection turns either table back to page 1.** Any change of week, span, hours, service or systems in view does that, and keeps the tab, order and rows per page. Pointing, pinning and replay leave the page alone. None of these settings is in the address, so a reload resets them.
 - **A pinned minute can be let go by itself.** Unpin, or the key `u`, works whenever a minute is pinned, even one outside the span. It stops any replay, takes the pin out of the address and the copied link, and puts the moment of failure back at the selection's worst. It changes no filter. Another week or "Clear filters" also clears the pin.
 
+## The rules of a plan
+
+- **A plan has up to eight repairs.** A repair sends extra copies of one system, over any of the four links, every 5 to 240 whole minutes. A second repair for the same system and link takes the first one's place, even in a full plan. A bad interval or a ninth repair is refused, with the reason.
+- **The logged copies stay as they were, and a repair adds to them.** Its first turn is last Sunday at 00:00. It skips a turn while its own previous copy is on its way, which one that ends in that minute isn't, or while an incident stops the system taking copies.
+- **An extra copy needs the system's usual crossing time,** with no random variation. The chosen link's incidents and busy hours slow it minute by minute. It fails, on any link, just when it's taken during an incident that spoils the system's copies. It's assumed to slow no other copy.
+- **A plan's figures are for the same span, hours and service,** and are labeled as the plan's. They're in the summary, the services' lanes, the ranking, the Plan panel and "All weeks". Everything else shows what happened.
+- **A repair's "Worth"** is how many more minutes would be missed without it, keeping the others. Its **"Link time"** is the counted minutes in which one of its copies is on its way.
+- **"All weeks" ignores the span,** and keeps to the chosen hours and service. It never shows figures for an earlier plan or selection. Clicking a week opens it whole.
+- **A plan isn't a filter.** It outlasts "Clear filters" and a change of week, and a repair of a system that's out of view still works. Changing the plan leaves the pin and the tables' pages alone.
+- **The address holds the plan,** as `plan=monitors-fiber-12.index-microwave-20`. That's read from left to right as if it were entered, and whatever is malformed or would be refused is dropped.
+
+These must always hold:
+
+- Adding a repair, unless it replaces one, never raises any service's loss at any minute. The order of a plan's repairs changes no figure.
+- No plan changes any figure of what happened.
+- The four rules below hold for the plan's figures too.
+
 ## Its rules, and what's proved
 
 These are proved for any transfer log, in any order, and any filter. The claims are in site/src/rules.
