@@ -5,7 +5,7 @@ import ../rules/network { Link, System }
 import ../rules/transfers { Transfer, log_start }
 import ./incidents { Incident, Trouble }
 
-const full_speed = 100
+pub const full_speed = 100
 const most_in_flight = 2
 const chance_of_failure = 0.003
 
@@ -37,12 +37,12 @@ fn replicate(system: System, planned: [Incident], edit rng: Rng) -> List<Transfe
   log
 }
 
-fn suffers(planned: [Incident], trouble: Trouble, minute: Int) -> Bool {
+pub fn suffers(planned: [Incident], trouble: Trouble, minute: Int) -> Bool {
   planned.any(incident => incident.covers(minute) and incident.story.trouble == trouble)
 }
 
 // A link gets through as much work each minute as its speed.
-fn finish_time(link: Link, start: Int, work: Int, planned: [Incident]) -> Int {
+pub fn finish_time(link: Link, start: Int, work: Int, planned: [Incident]) -> Int {
   var minute = start, left = work
   while left > 0 {
     left -= speed(link, minute, planned)
