@@ -24,3 +24,16 @@ pub fn drag(tab: BrowserTab, chart: Str, from: Int, to: Int) {
 }
 
 pub fn text(tab: BrowserTab, selector: Str) -> Text { tab.texts(css(selector)).join(" | ") }
+
+// Fills in the form for a repair, which has to be open, and sends it.
+pub fn enter_repair(tab: BrowserTab, system: Str, link: Str, interval: Str) {
+  tab.type("Send extra copies of", system)
+  tab.type("Over the link", link)
+  tab.type("Minutes between copies", interval)
+  tab.click("Add to the plan")
+}
+
+pub fn add_repair(tab: BrowserTab, system: Str, link: Str, interval: Str) {
+  tab.click("Add a repair")
+  enter_repair(tab, system, link, interval)
+}

@@ -7,11 +7,13 @@ import ../bookmark { Bookmark }
 import ../commands
 import ../dashboard
 import ../failure
+import ../planning
 
 live mark = Bookmark {
   week: dashboard.week_number,
   filter: dashboard.filter,
   pinned: failure.pinned,
+  plan: planning.chosen,
 }
 
 live address = "{router.url.cut('?').0.cut('#').0}?{bookmark.write(@mark)}"

@@ -1,0 +1,1 @@
+.row { --gap: 4px; margin-left: auto }

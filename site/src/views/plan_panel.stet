@@ -1,0 +1,74 @@
+// The repairs that are being tried.
+import fields
+import icons { Icon }
+import extra/data_table
+import ../dashboard
+import ../planning
+import ../plans/plan { Repair }
+import ../rules/network { System }
+
+data Row { repair: Repair, system: Text, link: Text }
+Row is fields.Fields
+
+const columns = [
+  data_table.column("system", "Extra copies of"),
+  data_table.column("link", "Over"),
+  data_table.column("repair.interval", "Every"),
+  data_table.actions_column("Remove"),
+]
+
+fn row_of(repair: Repair) -> Row {
+  Row { repair, system: repair.system.label, link: repair.link.label }
+}
+
+pub view PlanPanel() {
+  live suggested = dashboard.figures.ranking.first()?.system else System.all[0]
+
+  <section class="panel" id="plan" aria-label="Plan" tabindex="-1">
+    <header>
+      <h2>"Plan"</h2>
+      <div class="row end">
+        if not planning.chosen.is_empty() {
+          <button class="ghost small" on.click={planning.remove_all()}>"Remove all repairs"</button>
+        }
+        <button class="small" on.click={planning.start_repair(@suggested)}>
+          <Icon name={icons.wrench}/>"Add a repair"
+        </button>
+      </div>
+    </header>
+    if planning.chosen.is_empty() {
+      <p class="hint">
+        "Send extra copies of a system over any link, and see what they would have won."
+      </p>
+    } else {
+      <Repairs/>
+    }
+    <p class="hint">"Extra copies are assumed to slow no other copy."</p>
+  </section>
+}
+
+view Repairs() {
+  live rows = planning.chosen.repairs.map(row_of)
+  live table = data_table.table(@rows, row => "{row.system} {row.link}", columns)
+
+  <data_table.Table table={@table} label="Repairs" class="listing">
+    view cell(row, field) {
+      match field {
+        "repair.interval" => "{row.repair.interval} min"
+        "actions" => <RemoveButton repair={row.repair}/>
+        else => "{@table.cell_text(row, field)}"
+      }
+    }
+  </data_table.Table>
+}
+
+view RemoveButton(repair: Repair) {
+  <button
+    class="ghost icon small"
+    aria-label="Remove {repair.system.label} over {repair.link.label}"
+    data-tip="Remove this repair"
+    on.click={planning.remove(repair)}
+  >
+    <Icon name={icons.x}/>
+  </button>
+}
