@@ -16,6 +16,7 @@
   --microwave: light-dark(#7c4ddb, #a98bff);
   --trunk: light-dark(#1d74e0, #57a5ff);
   --vpn: light-dark(#d97a06, #f7b042);
+  --plan: light-dark(#047a36, #5be38f);
 }
 
 .via-fiber { --link: var(--fiber) }
@@ -74,6 +75,9 @@ html, body { background: var(--page); font-variant-numeric: tabular-nums }
 
 .lane > .readout { display: grid; align-content: center }
 .lane small { grid-column: 1 / -1; color: var(--muted-foreground); font-size: 12px }
+
+/* What would have happened with a plan. Nothing that really happened has this color. */
+.planned { color: var(--plan); font-style: italic }
 
 /* Minutes that are out of view keep their room in every bar, and are hatched. */
 .hatched {

@@ -4,6 +4,7 @@ import ./chart_checks { expect_charts }
 import ./figure_checks { expect_figures }
 import ./log_checks { expect_log }
 import ./oracle { Selection }
+import ./plan_checks { expect_plan }
 
 with test_tabs
 
@@ -51,6 +52,7 @@ fn settle(tab: BrowserTab) -> Selection {
     hours: period.hours.map(hour => Int(hour)),
     service: mark.filter.service,
     hidden: mark.filter.hidden,
+    plan: mark.plan.repairs,
   }
 }
 
@@ -63,5 +65,6 @@ test "random use breaks nothing, and leaves every figure and chart true" {
     expect_figures(tab, chosen, any_order: true)
     expect_charts(tab, chosen)
     expect_log(tab, chosen)
+    expect_plan(tab, chosen)
   }
 }

@@ -115,7 +115,7 @@ fn view_box(tab: BrowserTab, chart: Str) -> List<F64> {
   (tab.attribute(chart, "viewBox") else "").words().list().filter_map(it => it.to_float())
 }
 
-fn path(tab: BrowserTab, selector: Str) -> Text {
+pub fn path(tab: BrowserTab, selector: Str) -> Text {
   if tab.count(css(selector)) == 0 { return "" }
   tab.attribute(css(selector), "d") else panic("a path has a shape")
 }
@@ -123,7 +123,7 @@ fn path(tab: BrowserTab, selector: Str) -> Text {
 fn number(word: Str) -> Int { word.to_int() else panic("a whole number was expected") }
 
 // Each tooth of an outline looks like "V-21L15 -25", which climbs from 21 to 25 and ends before 15.
-fn heights(outline: Str) -> List<Int> {
+pub fn heights(outline: Str) -> List<Int> {
   var losses = List<Int>()
   for tooth in outline.split('V') {
     (first, some(rest)) = tooth.cut('L') else continue

@@ -6,6 +6,8 @@ import ./chart_checks { expect_charts, services_shown }
 import ./figure_checks { expect_figures }
 import ./log_checks { expect_log }
 import ./oracle { Selection }
+import ./plan_checks { expect_plan }
+import ./plans/plan { Repair }
 import ./rules/network { Link }
 
 with test_tabs
@@ -41,11 +43,29 @@ fn draw_selection(number: WeekNumber) -> Selection {
   chosen
 }
 
+// The repairs lean toward the systems that missed a target, since another seldom changes a figure.
+fn draw_plan(chosen: Selection, size: Int) -> List<Repair> {
+  var rng = random.stream(chosen.week, 2), repairs = List<Repair>()
+  blamed = oracle.misses(chosen.week, chosen.from, chosen.to).map(it => it.system)
+  while repairs.size < size {
+    anyone = System.all[rng.below(System.all.size)]
+    system = if rng.chance(0.7) { rng.choice(blamed) else anyone } else { anyone }
+    link = Link.all[rng.below(Link.all.size)]
+    interval = 5 + rng.below([25, 236][rng.below(2)])
+    if not repairs.any(it => it.system == system and it.link == link) {
+      repairs.push(Repair { system, link, interval })
+    }
+  }
+
+  repairs
+}
+
 fn address_of(chosen: Selection) -> Text {
   "/?week={chosen.week}&from={chosen.from}&to={chosen.to}"
     + "&hours={chosen.hours.map(hour => "{hour}").join(".")}"
     + "&service={chosen.service?.name else ""}"
     + "&hide={chosen.hidden.map(system => system.name).join(".")}"
+    + "&plan={chosen.plan.map(it => "{it.system.name}-{it.link.name}-{it.interval}").join(".")}"
 }
 
 fn expect_page(chosen: Selection) {
@@ -53,6 +73,7 @@ fn expect_page(chosen: Selection) {
   expect_figures(tab, chosen)
   expect_charts(tab, chosen)
   expect_log(tab, chosen)
+  expect_plan(tab, chosen)
 
   shown = services_shown(tab)
   for system in chosen.hidden { tab.click("Remove: {system.label}") }
@@ -82,6 +103,19 @@ test "so does a selection whose hours are all outside its span" {
   set_time_limit(120s)
   drawn = draw_selection(each(1..=3))
   expect_page(Selection { ..drawn, to: drawn.from + 30, hours: [(drawn.from / 60 + 2) % 24] })
+}
+
+test "a plan's figures agree with the log too, and it changes none of what happened" {
+  set_time_limit(120s)
+  drawn = draw_selection(each(1..=16))
+  expect_page(Selection { ..drawn, plan: draw_plan(drawn, 1 + drawn.week % 8) })
+}
+
+test "a plan's figures say so when no minute is counted" {
+  set_time_limit(120s)
+  drawn = draw_selection(4)
+  uncounted = Selection { ..drawn, to: drawn.from + 30, hours: [(drawn.from / 60 + 2) % 24] }
+  expect_page(Selection { ..uncounted, plan: draw_plan(drawn, 2) })
 }
 
 test "every bar is drawn to scale, and is just as long whatever is out of view" {

@@ -52,7 +52,7 @@ fn expect_summary(tab: BrowserTab, services: [Service], counted: [Exposed], miss
   // Every target divides 720, so this rounds nothing.
   worst = counted.min_by(it => (-it.loss * 720 / it.service.target, Int(it.service), it.minute))
   ranking = oracle.ranking(misses)
-  expect tab.texts(css("#summary dd")) == [
+  expect tab.texts(css("#summary > :not(.planned) dd")) == [
     if counted.is_empty() { "Not counted" } else { misses.size.with_commas() },
     "of {counted.size.with_commas()} service minutes",
     if counted.is_empty() { "Not counted" } else { "{missing.size} of {services.size}" },

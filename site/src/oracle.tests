@@ -1,6 +1,7 @@
 // Slow, plain answers for the page tests. They come straight from the log, and share no code with
 // the rules.
 import ./invented/replication
+import ./plans/plan { Repair }
 import ./rules/network { Service, System }
 import ./rules/transfers { Transfer }
 
@@ -62,6 +63,7 @@ pub data Selection {
   hours: List<Int> = [],
   service: Service? = none,
   hidden: List<System> = [],
+  plan: List<Repair> = [],
 }
 
 pub fn Selection.services(self) -> List<Service> {

@@ -1,9 +1,26 @@
 // Slow, plain answers about a plan. They come from the owner's words, and share no code with the
 // page's.
 import ./invented/incidents { Incident, Story }
+import ./invented/replication
+import ./oracle { Exposed, Selection }
 import ./plans/plan { Repair }
 import ./rules/network { Link }
 import ./rules/transfers { Outcome, Transfer }
+
+// Returns each service's loss in each minute of the span, had these repairs been in place.
+pub fn losses(chosen: Selection, repairs: [Repair]) -> List<Exposed> {
+  week = replication.invent_week(chosen.week)
+  var log = week.log
+  for repair in repairs { log += copies(repair, week.incidents) }
+  oracle.losses_in(log, chosen.from, chosen.to)
+}
+
+pub fn misses(chosen: Selection, repairs: [Repair]) -> List<Exposed> {
+  services = chosen.services()
+  losses(chosen, repairs).filter(
+    it => it.loss > it.service.target and services.has(it.service) and chosen.has_hour_of(it.minute)
+  )
+}
 
 // Plays a repair out a minute at a time, until its last copy has ended.
 pub fn copies(repair: Repair, incidents: [Incident]) -> List<Transfer> {

@@ -1,13 +1,15 @@
 section { flex: 1 }
 .legend { display: flex; flex-wrap: wrap; gap: 2px 14px; margin-left: auto }
 
-.dashes {
+.dashes, .stroke {
   display: inline-block;
   width: 20px;
   margin-right: 6px;
   border-top: 1px dashed var(--foreground);
   vertical-align: middle;
 }
+
+.stroke { border-top: 2px solid }
 
 .heading { color: var(--muted-foreground); font-size: 12px }
 .missed { min-height: 0; padding-block: 0; font-size: 12px; font-weight: 600; line-height: 18px }
@@ -20,6 +22,21 @@ button.name:hover { background: var(--muted) }
 .name[aria-expanded="true"] :global(svg) { rotate: 90deg }
 .service:has([aria-expanded="true"]) { --plot-height: 110px }
 .left-out :global(.plot) { opacity: 0.5 }
+
+/* The plan's figures have a row to themselves, under those of what happened. */
+p.planned { margin: 0 0 4px; font-size: 11.5px; white-space: nowrap }
+.loss { grid-column: -2 }
+
+@media (width >= 720px) {
+  .service:has(.score) { --plot-height: 68px; grid-template-rows: 1fr auto }
+  .service:has(.score):has([aria-expanded="true"]) { --plot-height: 110px }
+  .service:has(.score) :global(.plot) { grid-area: 1 / 2 / 3 }
+}
+
+@media (width < 720px) {
+  p.planned { grid-row: 3; font-size: 11px }
+  .loss { justify-self: end }
+}
 
 .incident { margin-top: 6px; padding: 5px 10px; border-radius: 6px; background: var(--muted) }
 .incident strong { color: var(--foreground) }

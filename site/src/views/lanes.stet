@@ -3,9 +3,10 @@ import icons { Icon }
 import ../dashboard
 import ../failure
 import ../invented/incidents
+import ../planning
 import ../rules/clock
 import ../rules/exposure { Reading, Track }
-import ../rules/network { Link }
+import ../rules/network { Link, Service }
 import ../rules/scores { Score }
 import ./plot { Axis, Plot }
 import ./scrubber { Scrubber }
@@ -33,6 +34,7 @@ pub view Lanes() {
 view Legend() {
   <p class="legend hint">
     <span><span class="dashes"></span>"Target"</span>
+    if planning.has_plan { <span class="planned"><span class="stroke"></span>"With plan"</span> }
     <span>"Over target, waiting on:"</span>
     for link in Link.all {
       <span><span class="swatch via-{link.name}"></span>{link.label}</span>
@@ -65,8 +67,10 @@ view ServiceLane(track: Track) {
       target={@service.target}
       peak={track.peak(dashboard.span)}
       loss={@reading.loss}
+      planned={if planning.has_plan { planning.outlines[Int(@service)] } else { none }}
     />
     <Readout reading={@reading} is_missed={track.misses(@reading)}/>
+    if planning.has_plan { <WithPlan service={@service}/> }
   </div>
   if @is_open { <Systems track={track}/> }
 }
@@ -76,6 +80,22 @@ view Readout(reading: Reading, is_missed: Bool) {
     <strong class.danger={is_missed}>"{clock.duration(reading.loss)} lost"</strong>
     <small>"{reading.stalest.label}, {clock.time_of_day(reading.restore_point())}"</small>
   </div>
+}
+
+view WithPlan(service: Service) {
+  live score = planning.figures.scores[Int(service)]
+  live loss = planning.tracks[Int(service)].readings[failure.minute].loss
+
+  <p class="planned score">
+    "With plan "
+    if @score.worst is some(worst) {
+      <strong>if @score.missed == 0 { "met" } else { "{@score.missed.with_commas()} min" }</strong>
+      " · peak {clock.duration(worst.loss)}"
+    } else {
+      "not counted"
+    }
+  </p>
+  <p class="planned loss">"With plan " <strong>"{clock.duration(@loss)} lost"</strong></p>
 }
 
 view Verdict(score: Score) {

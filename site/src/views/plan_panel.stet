@@ -28,7 +28,7 @@ pub view PlanPanel() {
     <header>
       <h2>"Plan"</h2>
       <div class="row end">
-        if not planning.chosen.is_empty() {
+        if planning.has_plan {
           <button class="ghost small" on.click={planning.remove_all()}>"Remove all repairs"</button>
         }
         <button class="small" on.click={planning.start_repair(@suggested)}>
@@ -36,7 +36,7 @@ pub view PlanPanel() {
         </button>
       </div>
     </header>
-    if planning.chosen.is_empty() {
+    if not planning.has_plan {
       <p class="hint">
         "Send extra copies of a system over any link, and see what they would have won."
       </p>

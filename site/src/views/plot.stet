@@ -7,7 +7,8 @@ import ../failure
 import ../rules/period { Span }
 
 // `peak` is the largest loss that has to fit, and `loss` is the one at the moment of failure.
-pub view Plot(label: Str, shape: Sawtooth, target: Int, peak: Int, loss: Int) {
+// `planned` is the outline with a plan, which is never higher.
+pub view Plot(label: Str, shape: Sawtooth, target: Int, peak: Int, loss: Int, planned: Text? = none) {
   live span = dashboard.span
   live top = max(F64(peak) * 1.08, F64(target) * 1.4)
 
@@ -33,6 +34,7 @@ pub view Plot(label: Str, shape: Sawtooth, target: Int, peak: Int, loss: Int) {
       }
       <Outline shape={shape}/>
       <Excesses shape={shape}/>
+      if planned is some(outline) { <path class="planned" d={outline}/> }
       <TargetLine span={@span} height={target}/>
     </svg>
     for gap in dashboard.filter.period.gaps() key gap.1 {

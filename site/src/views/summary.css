@@ -9,3 +9,9 @@ dt, dd { overflow: hidden; text-overflow: ellipsis; white-space: nowrap }
 @media (width < 720px) {
   dl { grid-template-columns: repeat(2, minmax(0, 1fr)) }
 }
+
+div.planned { grid-column: span 2; padding: 6px 10px; border: 1px dashed; border-radius: 8px }
+
+@media (width < 720px) {
+  div.planned { grid-column: auto; padding-inline: 6px }
+}

@@ -1,5 +1,6 @@
 // The selection's main figures. None of them depends on what's out of view.
 import ../dashboard
+import ../planning
 import ../rules/blame
 import ../rules/clock
 
@@ -27,7 +28,21 @@ pub view Summary() {
     </Figure>
     <Worst/>
     <MostResponsible/>
+    if planning.has_plan { <WithPlan/> }
   </dl>
+}
+
+view WithPlan() {
+  live missed = planning.figures.misses.size
+  live won = dashboard.figures.misses.size - @missed
+  live is_counted = not planning.figures.counts_nothing()
+
+  <Figure class="planned" name="Over target with plan" value={if @is_counted { @missed.with_commas() } else { "Not counted" }}>
+    "minutes, if repaired"
+  </Figure>
+  <Figure class="planned" name="Won with plan" value={if @is_counted { @won.with_commas() } else { "Not counted" }}>
+    "minutes, if repaired"
+  </Figure>
 }
 
 view Worst() {
@@ -52,8 +67,8 @@ view MostResponsible() {
   </Figure>
 }
 
-view Figure(name: Str, value: Str, children: view()) {
-  <div>
+view Figure(name: Str, value: Str, children: view(), ...div) {
+  <div ...>
     <dt class="hint">{name}</dt><dd class="value">{value}</dd><dd class="hint">children()</dd>
   </div>
 }

@@ -1,0 +1,42 @@
+// Reads a plan's figures back from the page, and compares them with the oracle's.
+import test_tabs { BrowserTab, css }
+import ./chart_checks { heights, path }
+import ./gestures { text }
+import ./oracle { Exposed, Selection }
+import ./plan_oracle
+import ./rules/clock
+import ./rules/network { Service }
+
+pub fn expect_plan(tab: BrowserTab, chosen: Selection) {
+  if chosen.plan.is_empty() {
+    expect tab.count(css(".planned")) == 0
+    return
+  }
+
+  losses = plan_oracle.losses(chosen, chosen.plan)
+  for service in Service.all {
+    expect_lane(tab, chosen, losses.filter(it => it.service == service))
+  }
+
+  happened = plan_oracle.misses(chosen, []).size
+  planned = plan_oracle.misses(chosen, chosen.plan)
+  expect tab.texts(css("#summary .planned .value")) == if chosen.counted_minutes().is_empty() {
+    ["Not counted", "Not counted"]
+  } else {
+    [planned.size.with_commas(), (happened - planned.size).with_commas()]
+  }
+}
+
+fn expect_lane(tab: BrowserTab, chosen: Selection, losses: [Exposed]) {
+  service = losses[0].service
+  lane = "#lane-{service.name}"
+  expect heights(path(tab, "{lane} path.planned"))[chosen.from..chosen.to] == losses.map(it => it.loss)
+
+  counted = losses.filter(it => chosen.has_hour_of(it.minute)).map(it => it.loss)
+  missed = counted.count(loss => loss > service.target)
+  verdict = if missed == 0 { "met" } else { "{missed.with_commas()} min" }
+  score = counted.max().map(peak => "{verdict} · peak {clock.duration(peak)}") else "not counted"
+  moment = tab.value("Moment of failure").to_int() else panic("a minute is a number")
+  expect tab.texts(css("{lane} p.planned"))
+    == ["With plan {score}", "With plan {clock.duration(losses[moment - chosen.from].loss)} lost"]
+}

@@ -1,0 +1,69 @@
+// The owner's cases. A pair of figures gives what happened, and then the figure with the plan.
+import test_tabs { BrowserTab, css, open_tab }
+import ./gestures { add_repair, text }
+
+with test_tabs
+
+const friday = "/?week=4&from=5760&to=7200"
+
+// Returns the minutes over target both ways, and those won.
+fn totals(tab: BrowserTab) -> List<Text> {
+  tab.texts(css("#summary > :first-child .value, #summary .planned .value"))
+}
+
+fn lane_score(tab: BrowserTab, name: Str) -> List<Text> {
+  tab.texts(css("#lane-{name} :is(.missed, .name small, .planned.score)"))
+}
+
+fn lane_loss(tab: BrowserTab, name: Str) -> List<Text> {
+  tab.texts(css("#lane-{name} :is(.readout strong, .planned.loss)"))
+}
+
+test "a second link for the monitors rides out the storm, and a third adds nothing" {
+  tab = open_tab(friday)
+  add_repair(tab, "Bedside monitors", "Metro fiber", "12")
+  expect totals(tab) == ["1,018", "774", "244"]
+  expect lane_score(tab, "intensive_care")
+    == ["248 min", "Target 20 min · peak 1 h 44 min", "With plan 4 min · peak 22 min"]
+  expect text(tab, "#moment strong") == "Fri 15:05"
+  expect lane_loss(tab, "intensive_care") == ["1 h 44 min lost", "With plan 11 min lost"]
+
+  add_repair(tab, "Bedside monitors", "Internet VPN", "12")
+  expect totals(tab) == ["1,018", "774", "244"]
+}
+
+test "copying more often through the storm does little" {
+  tab = open_tab("{friday}&plan=monitors-microwave-5")
+  expect totals(tab) == ["1,018", "1,015", "3"]
+  expect lane_score(tab, "intensive_care")[2] == "With plan 245 min · peak 1 h 26 min"
+}
+
+test "a repair can pass the blame to another system, until that's repaired too" {
+  tab = open_tab("/?week=4&from=8640&to=10080&service=intensive_care&plan=orders-microwave-10")
+  expect totals(tab) == ["66", "63", "3"]
+  add_repair(tab, "Patient records", "Microwave", "10")
+  expect totals(tab) == ["66", "0", "66"]
+}
+
+test "spoiled copies fail over any link, and the download has no extra copies" {
+  tab = open_tab("/?week=4&from=1440&to=2880&service=imaging&plan=images-fiber-30")
+  expect totals(tab) == ["260", "145", "115"]
+  tab.type("Moment of failure", "{1440 + 17 * 60 + 55}")
+  expect lane_loss(tab, "imaging") == ["4 h 52 min lost", "With plan 4 h 25 min lost"]
+  tab.press(".")
+  expect lane_loss(tab, "imaging") == ["4 h 53 min lost", "With plan 31 min lost"]
+
+  for target in ["Transfer log", "Download CSV", "Remove all repairs", "Download CSV"] {
+    tab.click(target)
+  }
+
+  expect tab.downloads()[0].text() == tab.downloads()[1].text()
+  expect totals(tab) == ["260"] and tab.count(css(".planned")) == 0
+}
+
+test "a repair of a system that's out of view still works" {
+  tab = open_tab("/?week=4&from=0&to=10080&hide=index.orders&plan=index-microwave-20")
+  expect totals(tab) == ["2,572", "2,480", "92"]
+  tab.click("Clear filters")
+  expect totals(tab) == ["2,572", "2,480", "92"]
+}
