@@ -22,6 +22,19 @@ test "the page fits a phone, a tablet and a laptop" {
   }
 }
 
+test "so do the ranking and the plan, with neither scrolling sideways" {
+  set_time_limit(120s)
+  tab = open_tab(
+    "/?from=0&to=10080&hide=blood&plan={each("", "monitors-fiber-12.reports-trunk-240")}"
+  )
+  for width in [360, 720, 768, 1280] {
+    tab.resize(width, 800)
+    for box in ["html", "#ranking .ranks", "#plan"] {
+      expect not tab.overflows_horizontally(css(box))
+    }
+  }
+}
+
 test "the week's first and last half hours can be shown" {
   for address in [
     "/?from=0&to=30&at=0&service=billing", "/?from=10050&to=10080&at=10080&service=billing",

@@ -2,6 +2,7 @@
 import test_tabs { BrowserTab, css }
 import ./gestures { text }
 import ./oracle { Exposed, Selection }
+import ./plan_oracle
 import ./rules/clock
 import ./rules/network { Link, Service, System }
 
@@ -85,16 +86,27 @@ fn expect_hours(tab: BrowserTab, hidden: [System], in_span: [Exposed], at_any_ho
 
 fn expect_ranking(tab: BrowserTab, chosen: Selection, misses: [Exposed], any_order: Bool) {
   in_view = misses.filter(it => not chosen.hidden.has(it.system))
-  rows = oracle.ranking(in_view).map(((system, minutes)) => {
+  planned = if chosen.plan.is_empty() { misses } else { plan_oracle.misses(chosen, chosen.plan) }
+  planned_in_view = planned.filter(it => not chosen.hidden.has(it.system))
+  newly_blamed = oracle.ranking(planned_in_view.filter(it => not in_view.any(other => other.system == it.system)))
+  rows = (oracle.ranking(in_view) + newly_blamed.map(it => (it.0, 0))).map(((system, minutes)) => {
     alone = misses.count(it => it.system == system and it.next_oldest <= it.service.target)
-    "{system.label} {minutes} {alone}"
+    with_plan = if chosen.plan.is_empty() { "" } else { " {planned.count(it => it.system == system)}" }
+    "{system.label} {minutes} {alone}{with_plan}"
   })
 
   expect_rows(tab.texts(css("#ranking tbody tr")), rows, any_order)
 
   hidden = misses.size - in_view.size
+  hidden_with_plan = planned.size - planned_in_view.size
+  is_said = hidden > 0 or hidden_with_plan > 0
   expect text(tab, "#out-of-view strong")
-    == if hidden == 0 { "" } else { "{hidden.with_commas()} min out of view." }
+    == if is_said { "{hidden.with_commas()} min out of view." } else { "" }
+  expect text(tab, "#out-of-view .planned") == if is_said and not chosen.plan.is_empty() {
+    "With plan, {hidden_with_plan.with_commas()} min."
+  } else {
+    ""
+  }
 }
 
 fn expect_stretches(tab: BrowserTab, misses: [Exposed], any_order: Bool) {

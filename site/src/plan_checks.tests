@@ -1,7 +1,6 @@
 // Reads a plan's figures back from the page, and compares them with the oracle's.
 import test_tabs { BrowserTab, css }
 import ./chart_checks { heights, path }
-import ./gestures { text }
 import ./oracle { Exposed, Selection }
 import ./plan_oracle
 import ./rules/clock
@@ -20,17 +19,19 @@ pub fn expect_plan(tab: BrowserTab, chosen: Selection) {
 
   happened = plan_oracle.misses(chosen, []).size
   planned = plan_oracle.misses(chosen, chosen.plan)
-  expect tab.texts(css("#summary .planned .value")) == if chosen.counted_minutes().is_empty() {
-    ["Not counted", "Not counted"]
-  } else {
-    [planned.size.with_commas(), (happened - planned.size).with_commas()]
-  }
+  expect tab.texts(css("#summary .planned .value"))
+    == if chosen.counted_minutes().is_empty() {
+      ["Not counted", "Not counted"]
+    } else {
+      [planned.size.with_commas(), (happened - planned.size).with_commas()]
+    }
 }
 
 fn expect_lane(tab: BrowserTab, chosen: Selection, losses: [Exposed]) {
   service = losses[0].service
   lane = "#lane-{service.name}"
-  expect heights(path(tab, "{lane} path.planned"))[chosen.from..chosen.to] == losses.map(it => it.loss)
+  expect heights(path(tab, "{lane} path.planned"))[chosen.from..chosen.to]
+    == losses.map(it => it.loss)
 
   counted = losses.filter(it => chosen.has_hour_of(it.minute)).map(it => it.loss)
   missed = counted.count(loss => loss > service.target)

@@ -12,6 +12,7 @@ path, line { vector-effect: non-scaling-stroke; stroke-linejoin: round; pointer-
 .outline { fill: var(--calm-fill); stroke: var(--calm-line); stroke-width: 0.8 }
 .excess { fill: var(--link); fill-opacity: 0.82; stroke: var(--link) }
 .planned { fill: none; stroke: var(--plan); stroke-width: 1.25 }
+.dense { stroke-width: 0.5 }
 .target { stroke: var(--foreground); stroke-opacity: 0.6; stroke-dasharray: 4 4 }
 .grid { stroke: var(--border) }
 

@@ -4,6 +4,7 @@ import ../charts/sawtooth { Sawtooth }
 import ../dashboard
 import ../dragging
 import ../failure
+import ../rules/clock
 import ../rules/period { Span }
 
 // `peak` is the largest loss that has to fit, and `loss` is the one at the moment of failure.
@@ -34,7 +35,7 @@ pub view Plot(label: Str, shape: Sawtooth, target: Int, peak: Int, loss: Int, pl
       }
       <Outline shape={shape}/>
       <Excesses shape={shape}/>
-      if planned is some(outline) { <path class="planned" d={outline}/> }
+      if planned is some(outline) { <path class="planned" class.dense={@span.length() > 2 * clock.day} d={outline}/> }
       <TargetLine span={@span} height={target}/>
     </svg>
     for gap in dashboard.filter.period.gaps() key gap.1 {

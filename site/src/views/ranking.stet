@@ -5,27 +5,37 @@ import text_search
 import extra/data_table
 import widgets/combobox { MultiSelect, Option }
 import ../dashboard
+import ../planning
+import ../plans/trial { Compared }
 import ../rules/blame { Blame }
 import ../rules/network { System }
 
-data Standing { system: System, name: Text, minutes: Int, alone: Int }
+data Standing { system: System, name: Text, minutes: Int, alone: Int, with_plan: Int }
 Standing is fields.Fields
 
-const columns = [
+live columns = [
   data_table.column("name", "System"),
   data_table.column("minutes", "Minutes"),
   data_table.column("alone", "Alone"),
-  data_table.actions_column("Hide", width: 48),
-]
+  data_table.column("with_plan", "With plan", cell_class: "planned"),
+  data_table.actions_column("Repair or hide", width: 60),
+].filter(column => planning.has_plan or column.field != "with_plan")
 
-fn standing(of: Blame) -> Standing {
-  alone = dashboard.figures.alone(of.system)
-  Standing { system: of.system, name: of.system.label, minutes: of.minutes, alone }
+fn standing(of: Compared) -> Standing {
+  Compared { system, minutes, with_plan } = of
+  Standing {
+    system,
+    name: system.label,
+    minutes,
+    alone: dashboard.figures.alone(system),
+    with_plan,
+  }
 }
 
 pub view Ranking() {
-  live rows = dashboard.figures.ranking.map(it => standing(it))
-  live table = data_table.table(@rows, row => row.name, columns, default_sort: "-minutes")
+  live planned: List<Blame> = if planning.has_plan { planning.figures.ranking } else { [] }
+  live rows = trial.compare(dashboard.figures.ranking, @planned).map(it => standing(it))
+  live table = data_table.table(@rows, row => row.name, @columns, default_sort: "-minutes")
   live most = @rows.first()?.minutes else 1
   live why_empty = if dashboard.figures.counts_nothing() {
     "None of the chosen hours is in this span."
@@ -58,19 +68,37 @@ pub view Ranking() {
       view cell(row, field) {
         match field {
           "name" => <NameAndBar row={row} most={@most}/>
-          "actions" => <HideButton system={row.system}/>
+          "actions" => <span class="buttons">
+            <RepairButton system={row.system}/><HideButton system={row.system}/>
+          </span>
           else => "{@table.cell_text(row, field)}"
         }
       }
     </data_table.Table>
     <p class="hint">"Alone: the minutes won back by fixing only that system."</p>
+    if planning.has_plan {
+      <p class="hint planned">"With plan: its minutes, had the plan's repairs been made."</p>
+    }
     <OutOfView/>
   </section>
 }
 
 view NameAndBar(row: Standing, most: Int) {
   {row.name}
-  <span class="bar via-{row.system.link.name}" style.width="{row.minutes * 100 / most}%"></span>
+  if row.minutes > 0 {
+    <span class="bar via-{row.system.link.name}" style.width="{row.minutes * 100 / most}%"></span>
+  }
+}
+
+view RepairButton(system: System) {
+  <button
+    class="ghost icon small"
+    aria-label="Repair {system.label}"
+    data-tip="Try a repair"
+    on.click={planning.start_repair(system)}
+  >
+    <Icon name={icons.wrench}/>
+  </button>
 }
 
 view HideButton(system: System) {
@@ -89,13 +117,17 @@ fn option(system: System) -> Option { Option { value: system.name, label: system
 view OutOfView() {
   var search = ""
   live matches = System.all.filter(system => text_search.contains(system.label, @search))
+  live with_plan = if planning.has_plan { planning.figures.out_of_view } else { 0 }
 
   <div class="out-of-view">
-    if dashboard.figures.out_of_view > 0 {
+    if dashboard.figures.out_of_view > 0 or @with_plan > 0 {
       <p id="out-of-view" role="status">
         <span class="swatch hatched"></span>
         <strong>"{dashboard.figures.out_of_view.with_commas()} min out of view."</strong>
-        " They still count."
+        " They still count. "
+        if planning.has_plan {
+          <span class="planned">"With plan, {@with_plan.with_commas()} min."</span>
+        }
       </p>
     }
     <MultiSelect
