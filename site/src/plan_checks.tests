@@ -1,6 +1,7 @@
 // Reads a plan's figures back from the page, and compares them with the oracle's.
 import test_tabs { BrowserTab, css }
 import ./chart_checks { heights, path }
+import ./invented/replication
 import ./oracle { Exposed, Selection }
 import ./plan_oracle
 import ./rules/clock
@@ -25,6 +26,21 @@ pub fn expect_plan(tab: BrowserTab, chosen: Selection) {
     } else {
       [planned.size.with_commas(), (happened - planned.size).with_commas()]
     }
+
+  expect_repairs(tab, chosen, planned.size)
+}
+
+fn expect_repairs(tab: BrowserTab, chosen: Selection, missed: Int) {
+  counted = chosen.counted_minutes()
+  rows = chosen.plan.map(repair => {
+    worth = plan_oracle.misses(chosen, chosen.plan.filter(it => it != repair)).size - missed
+    copies = plan_oracle.copies(repair, replication.invent_week(chosen.week).incidents)
+    link_time = counted.count(minute => copies.any(it => it.taken <= minute < it.ended))
+    figures = [worth, link_time].map(it => if counted.is_empty() { "not counted" } else { "{it.with_commas()} min" })
+    "{repair.system.label} {repair.link.label} {repair.interval} min {figures.join(" ")}"
+  })
+
+  expect tab.texts(css("#plan tbody tr")).sorted() == rows.sorted()
 }
 
 fn expect_lane(tab: BrowserTab, chosen: Selection, losses: [Exposed]) {

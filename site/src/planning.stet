@@ -19,6 +19,7 @@ pub live outlines =
   @tracks.map(track => sawtooth.draw(track.readings, track.service.target).outline)
 
 pub live figures = report.report(@tracks, dashboard.filter)
+pub live parts = @chosen.repairs.map(repair => trial.part_of(@chosen, repair, dashboard.week))
 
 pub fn start_repair(system: System) { @started = system }
 

@@ -19,6 +19,9 @@ fn lane_loss(tab: BrowserTab, name: Str) -> List<Text> {
   tab.texts(css("#lane-{name} :is(.readout strong, .planned.loss)"))
 }
 
+// Returns each repair's Worth and Link time.
+fn repairs(tab: BrowserTab) -> List<Text> { tab.texts(css("#plan td.planned")) }
+
 // Each row has a system, its minutes, its "Alone" and its minutes with the plan.
 fn ranking(tab: BrowserTab) -> List<Text> { tab.texts(css("#ranking tbody tr")) }
 
@@ -33,8 +36,10 @@ test "a second link for the monitors rides out the storm, and a third adds nothi
     == ["248 min", "Target 20 min · peak 1 h 44 min", "With plan 4 min · peak 22 min"]
   expect text(tab, "#moment strong") == "Fri 15:05"
   expect lane_loss(tab, "intensive_care") == ["1 h 44 min lost", "With plan 11 min lost"]
+  expect repairs(tab) == ["244 min", "360 min"]
 
   add_repair(tab, "Bedside monitors", "Internet VPN", "12")
+  expect repairs(tab) == ["0 min", "360 min", "0 min", "450 min"]
   expect totals(tab) == ["1,018", "774", "244"]
 }
 
@@ -42,6 +47,7 @@ test "copying more often through the storm does little" {
   tab = open_tab("{friday}&plan=monitors-microwave-5")
   expect totals(tab) == ["1,018", "1,015", "3"]
   expect lane_score(tab, "intensive_care")[2] == "With plan 245 min · peak 1 h 26 min"
+  expect repairs(tab) == ["3 min", "965 min"]
 }
 
 test "a repair can pass the blame to another system, until that's repaired too" {
@@ -50,6 +56,7 @@ test "a repair can pass the blame to another system, until that's repaired too" 
   expect ranking(tab) == ["Medication orders 61 3 0", "Patient records 5 3 63"]
   add_repair(tab, "Patient records", "Microwave", "10")
   expect totals(tab) == ["66", "0", "66"]
+  expect (repairs(tab)[0], repairs(tab)[2]) == ("63 min", "63 min")
 }
 
 test "spoiled copies fail over any link, and the download has no extra copies" {
@@ -72,6 +79,7 @@ test "a repair of a system that's out of view still works" {
   tab = open_tab("/?week=4&from=0&to=10080&hide=index.orders&plan=index-microwave-20")
   expect totals(tab) == ["2,572", "2,480", "92"]
   expect text(tab, "#out-of-view") == "461 min out of view. They still count. With plan, 323 min."
+  expect repairs(tab)[0] == "92 min"
   tab.click("Clear filters")
   expect totals(tab) == ["2,572", "2,480", "92"]
   expect ranking(tab).has("Patient index 391 314 222")

@@ -4,11 +4,44 @@ import ../rules/blame { Blame }
 import ../rules/clock
 import ../rules/exposure { Track, measure_all }
 import ../rules/network { System }
-import ./extra_copies { log_with }
-import ./plan { Repair }
+import ../rules/period { Period }
+import ../rules/report { Filter, find_misses }
+import ../rules/transfers { Transfer }
+import ./extra_copies { log_with, sent_by }
+import ./plan { Plan, Repair }
 
 pub fn tracks_with(week: Week, repairs: [Repair]) -> List<Track> {
   measure_all(log_with(week, repairs), clock.week)
+}
+
+pub fn missed(tracks: [Track], filter: Filter) -> Int { find_misses(tracks, filter).size }
+
+// One repair's copies, and the week with the rest of the plan. No filter changes these.
+pub data Part { repair: Repair, copies: List<Transfer>, without: List<Track> }
+
+pub fn part_of(plan: Plan, repair: Repair, week: Week) -> Part {
+  Part {
+    repair,
+    copies: sent_by(repair, week.incidents),
+    without: tracks_with(week, plan.without(repair).repairs),
+  }
+}
+
+// How many more minutes would be missed without this repair. `planned` has the whole plan.
+pub fn Part.worth(self, planned: [Track], filter: Filter) -> Int {
+  missed(@without, filter) - missed(planned, filter)
+}
+
+// The counted minutes in which one of its copies is on its way. No two ever are at once.
+pub fn Part.link_time(self, period: Period) -> Int {
+  var minutes = 0
+  for sent in @copies {
+    for minute in sent.taken..sent.ended {
+      if period.has(minute) { minutes += 1 }
+    }
+  }
+
+  minutes
 }
 
 // The minutes that a system was responsible for, and those that it would be with the plan.

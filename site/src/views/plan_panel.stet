@@ -5,20 +5,33 @@ import extra/data_table
 import ../dashboard
 import ../planning
 import ../plans/plan { Repair }
+import ../plans/trial { Part }
 import ../rules/network { System }
 
-data Row { repair: Repair, system: Text, link: Text }
+data Row { repair: Repair, system: Text, link: Text, worth: Int, link_time: Int }
 Row is fields.Fields
 
 const columns = [
   data_table.column("system", "Extra copies of"),
   data_table.column("link", "Over"),
   data_table.column("repair.interval", "Every"),
+  data_table.column("worth", "Worth", cell_class: "planned"),
+  data_table.column("link_time", "Link time", cell_class: "planned"),
   data_table.actions_column("Remove"),
 ]
 
-fn row_of(repair: Repair) -> Row {
-  Row { repair, system: repair.system.label, link: repair.link.label }
+fn row_of(part: Part) -> Row {
+  Row {
+    repair: part.repair,
+    system: part.repair.system.label,
+    link: part.repair.link.label,
+    worth: part.worth(planning.tracks, dashboard.filter),
+    link_time: part.link_time(dashboard.filter.period),
+  }
+}
+
+fn counted(minutes: Int) -> Text {
+  if planning.figures.counts_nothing() { "not counted" } else { "{minutes.with_commas()} min" }
 }
 
 pub view PlanPanel() {
@@ -42,19 +55,23 @@ pub view PlanPanel() {
       </p>
     } else {
       <Repairs/>
+      <p class="hint">"Worth: how many more minutes would be missed without it, keeping the others."</p>
+      <p class="hint">"Link time: the counted minutes in which one of its copies would be on its way."</p>
     }
     <p class="hint">"Extra copies are assumed to slow no other copy."</p>
   </section>
 }
 
 view Repairs() {
-  live rows = planning.chosen.repairs.map(row_of)
+  live rows = planning.parts.map(part => row_of(part))
   live table = data_table.table(@rows, row => "{row.system} {row.link}", columns)
 
   <data_table.Table table={@table} label="Repairs" class="listing">
     view cell(row, field) {
       match field {
         "repair.interval" => "{row.repair.interval} min"
+        "worth" => "{counted(row.worth)}"
+        "link_time" => "{counted(row.link_time)}"
         "actions" => <RemoveButton repair={row.repair}/>
         else => "{@table.cell_text(row, field)}"
       }
