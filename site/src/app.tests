@@ -22,14 +22,16 @@ test "the page fits a phone, a tablet and a laptop" {
   }
 }
 
-test "so do the ranking and the plan, with neither scrolling sideways" {
+test "so do the ranking, the plan and all the weeks, with none scrolling sideways" {
   set_time_limit(120s)
   tab = open_tab(
     "/?from=0&to=10080&hide=blood&plan={each("", "monitors-fiber-12.reports-trunk-240")}"
   )
+  tab.click("All weeks")
+  wait(1s)
   for width in [360, 720, 768, 1280] {
     tab.resize(width, 800)
-    for box in ["html", "#ranking .ranks", "#plan"] {
+    for box in ["html", "#ranking .ranks", "#plan", "#details .weeks"] {
       expect not tab.overflows_horizontally(css(box))
     }
   }

@@ -1,4 +1,4 @@
-// The two tables at the foot of the page.
+// The tables at the foot of the page.
 import browser
 import icons { Icon }
 import widgets/tabs
@@ -6,10 +6,12 @@ import ../dashboard
 import ../rules/listing
 import ./episode_table { EpisodeTable }
 import ./log_table { LogTable }
+import ./week_table { WeekTable }
 
 table Tab  | label: Str {
   episodes | "Missed targets"
   log      | "Transfer log"
+  weeks    | "All weeks"
 }
 
 fn download_log() {
@@ -41,6 +43,7 @@ pub view Details() {
       match @selected {
         :episodes => <EpisodeTable/>
         :log => <LogTable/>
+        :weeks => <WeekTable/>
       }
     </tabs.Panel>
   </section>
