@@ -8,6 +8,7 @@ main {
 }
 
 .charts, .breakdowns { display: flex; flex-direction: column; gap: 12px }
+#charts { flex: 1 }
 
 @media (width < 1240px) {
   main { grid-template-columns: minmax(0, 1fr) }

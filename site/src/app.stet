@@ -23,7 +23,10 @@ view Page() {
     on.keydown={if @listener.press(event, commands.all) is some(chosen) { commands.run(chosen) }}
   >
     <Masthead/>
-    <div class="charts" id="charts"><Summary/><Overview/><Lanes/><PlanPanel/></div>
+    <div class="charts">
+      <div class="charts" id="charts"><Summary/><Overview/><Lanes/></div>
+      <PlanPanel/>
+    </div>
     // The ranking changes its height, so it comes last, where it can't move a filter from under the
     // pointer.
     <div class="breakdowns"><Links/><Hours/><Ranking/></div>

@@ -1,4 +1,4 @@
-import test_tabs { css, open_tab }
+import test_tabs { css, open_tab, wait }
 import ../gestures { text }
 import ../oracle { friday, saturday }
 
@@ -30,4 +30,13 @@ test "a narrower span doesn't leave the table on a page that has gone" {
   tab.click(css("#details nav button", text: "3"))
   tab.click("Upgrade")
   expect text(tab, "#details td").contains("Emergency | Patient index")
+}
+
+test "inspecting a stretch scrolls back to the lanes, however long the plan under them is" {
+  set_time_limit(120s)
+  tab = open_tab("/?plan=index-vpn-20.blood-vpn-20.images-vpn-60.orders-vpn-10.slides-vpn-30")
+  tab.resize(390, 700)
+  tab.click("Inspect Intensive care, Fri 12:18 to 16:22")
+  wait(1s)
+  expect 0.0 <= tab.bounding_box(css("#lane-billing")).y < 700.0
 }
