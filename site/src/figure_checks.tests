@@ -88,10 +88,17 @@ fn expect_ranking(tab: BrowserTab, chosen: Selection, misses: [Exposed], any_ord
   in_view = misses.filter(it => not chosen.hidden.has(it.system))
   planned = if chosen.plan.is_empty() { misses } else { plan_oracle.misses(chosen, chosen.plan) }
   planned_in_view = planned.filter(it => not chosen.hidden.has(it.system))
-  newly_blamed = oracle.ranking(planned_in_view.filter(it => not in_view.any(other => other.system == it.system)))
+  newly_blamed = oracle.ranking(
+    planned_in_view.filter(it => not in_view.any(other => other.system == it.system))
+  )
   rows = (oracle.ranking(in_view) + newly_blamed.map(it => (it.0, 0))).map(((system, minutes)) => {
     alone = misses.count(it => it.system == system and it.next_oldest <= it.service.target)
-    with_plan = if chosen.plan.is_empty() { "" } else { " {planned.count(it => it.system == system)}" }
+    with_plan = if chosen.plan.is_empty() {
+      ""
+    } else {
+      " {planned.count(it => it.system == system)}"
+    }
+
     "{system.label} {minutes} {alone}{with_plan}"
   })
 
@@ -102,11 +109,12 @@ fn expect_ranking(tab: BrowserTab, chosen: Selection, misses: [Exposed], any_ord
   is_said = hidden > 0 or hidden_with_plan > 0
   expect text(tab, "#out-of-view strong")
     == if is_said { "{hidden.with_commas()} min out of view." } else { "" }
-  expect text(tab, "#out-of-view .planned") == if is_said and not chosen.plan.is_empty() {
-    "With plan, {hidden_with_plan.with_commas()} min."
-  } else {
-    ""
-  }
+  expect text(tab, "#out-of-view .planned")
+    == if is_said and not chosen.plan.is_empty() {
+      "With plan, {hidden_with_plan.with_commas()} min."
+    } else {
+      ""
+    }
 }
 
 fn expect_stretches(tab: BrowserTab, misses: [Exposed], any_order: Bool) {

@@ -36,7 +36,12 @@ fn expect_repairs(tab: BrowserTab, chosen: Selection, missed: Int) {
     worth = plan_oracle.misses(chosen, chosen.plan.filter(it => it != repair)).size - missed
     copies = plan_oracle.copies(repair, replication.invent_week(chosen.week).incidents)
     link_time = counted.count(minute => copies.any(it => it.taken <= minute < it.ended))
-    figures = [worth, link_time].map(it => if counted.is_empty() { "not counted" } else { "{it.with_commas()} min" })
+    figures = [worth, link_time].map(it => if counted.is_empty() {
+      "not counted"
+    } else {
+      "{it.with_commas()} min"
+    })
+
     "{repair.system.label} {repair.link.label} {repair.interval} min {figures.join(" ")}"
   })
 

@@ -27,8 +27,10 @@ pub fn copies(repair: Repair, incidents: [Incident]) -> List<Transfer> {
   var sent = List<Transfer>(), left = 0, minute = -1440
   while minute < 10_080 or left > 0 {
     stories = incidents.filter(it => it.from <= minute < it.to).map(it => it.story)
-    is_stalled = stories.any(it => (it, repair.system) is (:full_disk, :orders) | (:upgrade, :index))
-    is_spoiled = stories.any(it => (it, repair.system) is (:checksums, :images) | (:wrong_key, :blood))
+    is_stalled =
+      stories.any(it => (it, repair.system) is (:full_disk, :orders) | (:upgrade, :index))
+    is_spoiled =
+      stories.any(it => (it, repair.system) is (:checksums, :images) | (:wrong_key, :blood))
     if (minute + 1440) % repair.interval == 0 and left <= 0 and not is_stalled {
       outcome: Outcome = if is_spoiled { :failed } else { :arrived }
       sent.push(Transfer { system: repair.system, taken: minute, ended: minute, outcome })

@@ -5,7 +5,7 @@ import ../rules/clock
 import ../rules/exposure { Track, measure_all }
 import ../rules/network { System }
 import ../rules/period { Period }
-import ../rules/report { Filter, find_misses }
+import ../rules/report { Filter, find_misses, total_missed }
 import ../rules/transfers { Transfer }
 import ./extra_copies { log_with, sent_by }
 import ./plan { Plan, Repair }
@@ -14,7 +14,11 @@ pub fn tracks_with(week: Week, repairs: [Repair]) -> List<Track> {
   measure_all(log_with(week, repairs), clock.week)
 }
 
-pub fn missed(tracks: [Track], filter: Filter) -> Int { find_misses(tracks, filter).size }
+pub fn missed(tracks: [Track], filter: Filter) -> Int {
+  claim result == total_missed(tracks, filter)
+
+  find_misses(tracks, filter).size
+}
 
 // One repair's copies, and the week with the rest of the plan. No filter changes these.
 pub data Part { repair: Repair, copies: List<Transfer>, without: List<Track> }

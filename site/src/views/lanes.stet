@@ -34,7 +34,9 @@ pub view Lanes() {
 view Legend() {
   <p class="legend hint">
     <span><span class="dashes"></span>"Target"</span>
-    if planning.has_plan { <span class="planned"><span class="stroke"></span>"With plan"</span> }
+    if planning.has_plan {
+      <span class="planned"><span class="stroke"></span>"With plan"</span>
+    }
     <span>"Over target, waiting on:"</span>
     for link in Link.all {
       <span><span class="swatch via-{link.name}"></span>{link.label}</span>
@@ -89,7 +91,9 @@ view WithPlan(service: Service) {
   <p class="planned score">
     "With plan "
     if @score.worst is some(worst) {
-      <strong>if @score.missed == 0 { "met" } else { "{@score.missed.with_commas()} min" }</strong>
+      <strong>
+        if @score.missed == 0 { "met" } else { "{@score.missed.with_commas()} min" }
+      </strong>
       " · peak {clock.duration(worst.loss)}"
     } else {
       "not counted"

@@ -55,8 +55,12 @@ pub view PlanPanel() {
       </p>
     } else {
       <Repairs/>
-      <p class="hint">"Worth: how many more minutes would be missed without it, keeping the others."</p>
-      <p class="hint">"Link time: the counted minutes in which one of its copies would be on its way."</p>
+      <p class="hint">
+        "Worth: how many more minutes would be missed without it, keeping the others."
+      </p>
+      <p class="hint">
+        "Link time: the counted minutes in which one of its copies would be on its way."
+      </p>
     }
     <p class="hint">"Extra copies are assumed to slow no other copy."</p>
   </section>

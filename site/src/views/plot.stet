@@ -9,7 +9,14 @@ import ../rules/period { Span }
 
 // `peak` is the largest loss that has to fit, and `loss` is the one at the moment of failure.
 // `planned` is the outline with a plan, which is never higher.
-pub view Plot(label: Str, shape: Sawtooth, target: Int, peak: Int, loss: Int, planned: Text? = none) {
+pub view Plot(
+  label: Str,
+  shape: Sawtooth,
+  target: Int,
+  peak: Int,
+  loss: Int,
+  planned: Text? = none,
+) {
   live span = dashboard.span
   live top = max(F64(peak) * 1.08, F64(target) * 1.4)
 
@@ -35,7 +42,9 @@ pub view Plot(label: Str, shape: Sawtooth, target: Int, peak: Int, loss: Int, pl
       }
       <Outline shape={shape}/>
       <Excesses shape={shape}/>
-      if planned is some(outline) { <path class="planned" class.dense={@span.length() > 2 * clock.day} d={outline}/> }
+      if planned is some(outline) {
+        <path class="planned" class.dense={@span.length() > 2 * clock.day} d={outline}/>
+      }
       <TargetLine span={@span} height={target}/>
     </svg>
     for gap in dashboard.filter.period.gaps() key gap.1 {

@@ -17,7 +17,8 @@ pub view RepairForm(first: System) {
   var link = first.link
   var interval = "{first.interval}"
   var refusal: Refusal? = none
-  live replaced = planning.chosen.repairs.first_where(it => it.system == @system and it.link == @link)
+  live replaced =
+    planning.chosen.repairs.first_where(it => it.system == @system and it.link == @link)
 
   fn choose_system(chosen: System) {
     @system = chosen
@@ -25,7 +26,11 @@ pub view RepairForm(first: System) {
   }
 
   fn submit() {
-    planning.add(Repair { system: @system, link: @link, interval: plan.read_interval(@interval.trim()) }) catch why {
+    planning.add(Repair {
+      system: @system,
+      link: @link,
+      interval: plan.read_interval(@interval.trim()),
+    }) catch why {
       @refusal = why
       return
     }

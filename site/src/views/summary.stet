@@ -37,10 +37,18 @@ view WithPlan() {
   live won = dashboard.figures.misses.size - @missed
   live is_counted = not planning.figures.counts_nothing()
 
-  <Figure class="planned" name="Over target with plan" value={if @is_counted { @missed.with_commas() } else { "Not counted" }}>
+  <Figure
+    class="planned"
+    name="Over target with plan"
+    value={if @is_counted { @missed.with_commas() } else { "Not counted" }}
+  >
     "minutes, if repaired"
   </Figure>
-  <Figure class="planned" name="Won with plan" value={if @is_counted { @won.with_commas() } else { "Not counted" }}>
+  <Figure
+    class="planned"
+    name="Won with plan"
+    value={if @is_counted { @won.with_commas() } else { "Not counted" }}
+  >
     "minutes, if repaired"
   </Figure>
 }
