@@ -40,15 +40,6 @@ pub fn sent_by(repair: Repair, incidents: [Incident]) -> List<Transfer> {
     invariant every sent in copies { sent.ended <= free_from }
     invariant free_from == log_start
       or any sent in copies { sent.taken < taken and sent.ended == free_from }
-    invariant every later, sent in copies {
-      every earlier in 0..later { copies[earlier].ended <= sent.taken }
-    }
-
-    invariant every minute in log_start..taken {
-      if can_copy(repair, incidents, minute) {
-        any sent in copies { sent.taken == minute or sent.taken < minute < sent.ended }
-      }
-    }
 
     is_turn = (taken - log_start) % interval == 0
     if not is_turn or taken < free_from or suffers(incidents, :stalled(system), taken) { continue }

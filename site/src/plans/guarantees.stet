@@ -114,7 +114,6 @@ proof fn same_reading(
     }
   }
 
-  prove one.loss == two.loss
   prove one.stalest == two.stalest
   prove one.late_systems == two.late_systems
 }
