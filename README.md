@@ -1,6 +1,6 @@
 # Recovery Site Exposure
 
-A replication dashboard for an invented hospital network. Fourteen systems are copied over four links to a recovery site, and seven services rely on them. The page shows how much recent work each service would have lost had the main site failed at any minute of a week, and which systems were responsible when that was over its target.
+A replication dashboard for an invented hospital network. Fourteen systems are copied over four links to a recovery site, and seven services rely on them. The page shows how much recent work each service would have lost had the main site failed at any minute of a week, and which systems were responsible when that was over its target. Engineers can then try a plan of repairs, and see what it would have won.
 
 It's written in Stet, whose pages are experimental, and it has only been tried in Chromium. There's no server.
 
@@ -16,9 +16,10 @@ It's written in Stet, whose pages are experimental, and it has only been tried i
 - **Click a service** to filter by it, and to see each of its systems and the copies that they sent.
 - **Click hours** to count only those. **Untick a link**, or hide a system, to put it out of view.
 - The tables list each stretch over target, and the transfer log, which can be downloaded.
-- There are 52 invented weeks. The address holds the week, the filters and the pinned minute, so a view can be shared. Press `?` for the keys.
+- **Try a repair** from the Plan panel, or from the wrench in a row of the ranking. The plan's figures appear beside the real ones, in green italics, and its sawtooth is a green outline in each service's lane. "All weeks" tries it in every week.
+- There are 52 invented weeks. The address holds the week, the filters, the pinned minute and the plan, so a view can be shared. Press `?` for the keys.
 
-Color on a chart means minutes over target, and says which link the stalest system uses, whether or not the link was at fault. Each service's lane has its own scale.
+Apart from a plan's outline, color on a chart means minutes over target, and says which link the stalest system uses, whether or not the link was at fault. Each service's lane has its own scale.
 
 ## Rules that the owner has settled
 
@@ -62,6 +63,13 @@ So are these:
 - **The worst loss** is the largest multiple of its own service's target. (scores.stet)
 - **The transfer log lists just the transfers that it should,** by the owner's rule above, with none missing, extra or repeated. For each system that it covers, they alone give the same restore point as the whole log, at every counted minute. Putting them in the table and the file is only tested. (listing.stet)
 
+These are proved of a plan, for any log and incidents. The claims are in site/src/plans. A plan's figures come from the same functions as the real ones, given a log with more copies in it, so the four rules cover them too.
+
+- **A plan never has more than eight repairs, or two for one system and link.** A new repair goes at the end, a second one takes the first one's place, and only a ninth is refused, which changes nothing. Reading an interval from the form or the address is only tested. (plan.stet)
+- **A repair copies at each of its turns, and at no other time,** except that it skips just those when its own previous copy is on its way or the system is stalled. A copy fails just if it's taken while the system's copies are being spoiled. The plan's log has the logged copies and those, and no others. How long a copy takes to cross is only tested. (extra_copies.stet)
+- **Adding a repair, unless it replaces one, raises no service's loss at any minute.** No plan has a higher loss than what happened, and neither the minutes won nor a repair's Worth can be negative. (guarantees.stet)
+- **The order of the repairs changes nothing** in any service's loss or stalest system at any minute, with the whole plan or without one of its repairs. (guarantees.stet)
+
 ## Where the proofs stop
 
 They end at the values that the rules return. They don't cover the code that passes the page's log and filters to the rules, or anything that's drawn. They take the targets, and which systems each service relies on, from network.stet. They say nothing about a call that panics, and indexes, overflow, and the limits on a span, an hour and a transfer's times are checked at run time wherever the compiler can't prove them.
@@ -71,8 +79,10 @@ They end at the values that the rules return. They don't cover the code that pas
 Page tests read back the figures, the ranking, the stretches, the charts, the transfer log's first page and count, and its whole file, and compare them with a slow, separate reading of the log in oracle.tests. They also work out the restore points again from the file alone. They share the invented log, network.stet and the wording of times with the page.
 
 - dashboard.tests does that in each of the 52 weeks, for a span, hours, a service and hidden systems that are drawn at random, the same ones on each run. It then brings every system into view, and puts them all out of it, and checks that none of a service's figures or charts has changed.
+- It does the same in 16 weeks with a drawn plan of one to eight repairs, and once with no minute counted. What happened has to match the log without the plan. The plan's totals, lanes, ranking, Worth and Link time have to match plan_oracle.tests, which plays each repair out a minute at a time. That no plan changes what happened isn't a claim, since dashboard.stet works that out without the plan.
 - It also measures the links' and hours' bars in pixels, in eight selections, with no system, some and all out of view.
 - views/details.tests takes each kind of step from page 2 of each table, and failure.tests pins a minute in eight ways and unpins it. Both check that turning a page, pinning and unpinning change no missed minute, peak or rank. That isn't a claim, since the rules are given neither the page nor the pin.
+- planning.tests, views/plan_panel.tests and views/week_table.tests have the owner's eight cases for plans. The last also compares four of the 52 weeks with the oracle, and changes the plan and the selection, to see that no earlier figure shows.
 - app.tests makes the first comparison after every 15 of 150 random clicks, keys and reloads.
 
 These have tests, and no proof from end to end:
@@ -82,6 +92,7 @@ These have tests, and no proof from end to end:
 - How many copies are on the way.
 - Brushing, keys, pinning, replay, the tables' pages, the address and the CSV file.
 - The invented logs.
+- Link time, the exact Worth, the ranking's "With plan" column and the sums in "All weeks". No test makes its workers fail to start.
 
 ## Where the brief is silent
 
@@ -91,10 +102,14 @@ These have tests, and no proof from end to end:
 - A span or a choice of hours limits which minutes are counted. The loss in each is still measured from the whole log, but a stretch over target ends where the counted minutes do. If no minute is counted, the page says so, and doesn't say that targets were met.
 - The keys that pin, replay and unpin let a drag go on. Escape and the other shortcuts abandon it.
 - A system that's out of view leaves the ranking, the transfer log and an opened service's lanes. It's still named wherever it explains a service's loss.
+- The form for a repair starts with the system's own link, and from the Plan panel with the system that's first in the ranking. Choosing another system offers its interval, and keeps the link. An interval is written in digits alone.
+- Link time follows the span and the hours, but not the service, since a copy uses its link whoever relies on it.
+- A system that's responsible only with the plan comes last in the ranking, with 0 minutes and no bar. An opened service's systems show only what happened.
+- "All weeks" shows "…" for every figure until all 52 are worked out. Clicking a week keeps the systems that are out of view. It clears the pin, unless that week is already open.
 
 ## The code
 
-In site/src, rules/ has the rules, invented/ makes the logs, and charts/ has the geometry. None of those has a var or a view. dashboard.stet, dragging.stet, failure.stet and commands.stet hold the state, and views/ draws it.
+In site/src, rules/ has the rules, invented/ makes the logs, plans/ tries repairs on them, and charts/ has the geometry. None of those has a var or a view. dashboard.stet, planning.stet, dragging.stet, failure.stet and commands.stet hold the state, and views/ draws it.
 
 The page uses Stet's look, data_table, icons, tabs, dialog, tooltips, toasts, shortcuts, range_slider and MultiSelect. It leaves out three parts that might have fitted:
 

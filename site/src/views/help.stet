@@ -34,9 +34,43 @@ pub view Help() {
     <p>
       "Loss is measured at each whole minute, since the log's times are no finer. A failure between two minutes could lose up to a minute more."
     </p>
+    <Plans/>
     <h3>"Keys"</h3>
     <shortcuts.Sheet commands={commands.all}/>
   </dialog.Dialog>
+}
+
+view Plans() {
+  <h3>"Trying a plan"</h3>
+  <p>
+    "A plan has up to eight repairs. Each sends extra copies of one system, over any link, every 5 to 240 minutes. Start one in the Plan panel, or from the wrench in a row of the ranking."
+  </p>
+  <ul>
+    <li>
+      <strong>"The logged copies stay as they were."</strong>
+      " A repair's turns begin last Sunday at 00:00. It skips one while its own last copy is on its way, or while an incident stops the system taking copies."
+    </li>
+    <li>
+      <strong>"Extra copies meet the same trouble."</strong>
+      " Each needs the system's usual crossing time, and its link's incidents and busy hours slow it. It fails if it's taken while an incident spoils the system's copies. It's assumed to slow no other copy."
+    </li>
+    <li>
+      <strong class="planned">"A plan's figures are in green italics, and never happened."</strong>
+      " They follow the same four rules, for the same span, hours and service. Everything else shows what did happen."
+    </li>
+    <li>
+      <strong>"A repair's Worth"</strong>
+      " is how many more minutes would be missed without it, so two that cover for each other can both be worth 0. Its Link time is the counted minutes in which one of its copies is on its way."
+    </li>
+    <li>
+      <strong>"One week can flatter a plan."</strong>
+      " The All weeks tab tries it in all 52, for the chosen hours and service."
+    </li>
+    <li>
+      <strong>"A plan isn't a filter."</strong>
+      " It stays when you clear the filters or change the week, and a copied link holds it."
+    </li>
+  </ul>
 }
 
 view Diagram() {
