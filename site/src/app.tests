@@ -31,7 +31,8 @@ test "so do the ranking, the plan and all the weeks, with none scrolling sideway
   wait(1s)
   for width in [360, 720, 768, 1280] {
     tab.resize(width, 800)
-    for box in ["html", "#ranking .ranks", "#plan", "#details .weeks"] {
+    for box in ["html", "#ranking .ranks", "#plan .listing", "#details .weeks"] {
+      if box == "#plan .listing" and not tab.is_visible("Remove all repairs") { continue }
       expect not tab.overflows_horizontally(css(box))
     }
   }

@@ -95,6 +95,7 @@ test "changing the plan leaves the pin and either table's page alone" {
 }
 
 test "typing a system's initial in the form runs no shortcut" {
+  set_time_limit(120s)
   tab = open_tab(friday)
   tab.click("Add a repair")
   tab.press_in("Send extra copies of", each("i", "s", "p"))

@@ -126,3 +126,11 @@ test "a click anywhere in a week's row opens it, and brings its charts into view
   expect tab.address() == "/?week=30&from=0&to=10080"
   expect 0.0 <= tab.bounding_box(css("#span")).y < 600.0
 }
+
+test "the weeks stay on one page when they're sorted" {
+  set_time_limit(120s)
+  tab = open_weeks("/?plan=cabinets-vpn-15")
+  tab.click(css("#details th button", text: "Won"))
+  won = tab.texts(css("#details td:last-child")).filter_map(cell => cell.replace(",", "").to_int())
+  expect won.size == 52 and won == won.sorted()
+}
