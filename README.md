@@ -16,7 +16,8 @@ It's written in Stet, whose pages are experimental, and it has only been tried i
 - **Click a service** to filter by it, and to see each of its systems and the copies that they sent.
 - **Click hours** to count only those. **Untick a link**, or hide a system, to put it out of view.
 - The tables list each stretch over target, and the transfer log, which can be downloaded.
-- **Try a repair** from the Plan panel, or from the wrench in a row of the ranking. The plan's figures appear beside the real ones, in green italics, and its sawtooth is a green outline in each service's lane. "All weeks" tries it in every week.
+- **Download ranking** saves the ranking as a CSV file, split by service.
+- **Try a repair** from the Plan panel, or from the wrench in a row of the ranking. The plan's figures appear beside the real ones, in green italics, and its sawtooth is a green outline in each service's lane. There, its missed minutes, and its loss when that's over target, stand out in red with a warning sign, still in italics after "With plan". "All weeks" tries it in every week.
 - There are 52 invented weeks. The address holds the week, the filters, the pinned minute and the plan, so a view can be shared. Press `?` for the keys.
 
 Apart from a plan's outline, color on a chart means minutes over target, and says which link the stalest system uses, whether or not the link was at fault. Each service's lane has its own scale.
@@ -35,7 +36,7 @@ Apart from a plan's outline, color on a chart means minutes over target, and say
 - **A plan has up to eight repairs.** A repair sends extra copies of one system, over any of the four links, every 5 to 240 whole minutes. A second repair for the same system and link takes the first one's place, even in a full plan. A bad interval or a ninth repair is refused, with the reason.
 - **The logged copies stay as they were, and a repair adds to them.** Its first turn is last Sunday at 00:00. It skips a turn while its own previous copy is on its way, which one that ends in that minute isn't, or while an incident stops the system taking copies.
 - **An extra copy needs the system's usual crossing time,** with no random variation. The chosen link's incidents and busy hours slow it minute by minute. It fails, on any link, just when it's taken during an incident that spoils the system's copies. It's assumed to slow no other copy.
-- **A plan's figures are for the same span, hours and service,** and are labeled as the plan's. They're in the summary, the services' lanes, the ranking, the Plan panel and "All weeks". Everything else shows what happened.
+- **A plan's figures are for the same span, hours and service,** and are labeled as the plan's. They're in the summary, the services' lanes, the ranking and its file, the Plan panel and "All weeks". Everything else shows what happened.
 - **A repair's "Worth"** is how many more minutes would be missed without it, keeping the others. Its **"Link time"** is the counted minutes in which one of its copies is on its way.
 - **"All weeks" ignores the span,** and keeps to the chosen hours and service. It never shows figures for an earlier plan or selection. Clicking a week opens it whole.
 - **A plan isn't a filter.** It outlasts "Clear filters" and a change of week, and a repair of a system that's out of view still works. Changing the plan leaves the pin and the tables' pages alone.
@@ -46,6 +47,28 @@ These must always hold:
 - Adding a repair, unless it replaces one, never raises any service's loss at any minute. The order of a plan's repairs changes no figure.
 - No plan changes any figure of what happened.
 - The four rules below hold for the plan's figures too.
+
+## The ranking's file
+
+"Download ranking" saves the ranking as it stands, in a file named like `ranking-week-38.csv`. It's disabled if no minute is counted.
+
+    Week 38,Mon 00:00 to Sun 24:00,All hours
+    System,Imaging,Minutes,Alone,With plan
+    Image archive,268,268,267,140
+    Patient index,0,0,0,1
+    Total,268,268,,141
+
+- **The first line** has the week, the span as the page words it, and either `All hours` or the chosen ones in rising order, as `Hours 01 02`.
+- **The headings** are `System`, each service in the lanes' order or else just the chosen one, `Minutes` and `Alone`. With a plan, `With plan` comes last. The other columns always give what happened.
+- **Each row of the ranking has a line,** in the ranking's opening order, however it's been sorted since. Under a service are the minutes of that service that went to that system.
+- **Systems that are out of view share one line, `Out of view`,** just before the last. It's there only if they have minutes, with or without the plan, as the note under the ranking is. Its `Alone` is empty. The ticket didn't ask for this line, but without it, hiding a system would lower a service's total, against rule 4 below.
+- **The last line, `Total`,** adds up each column, so a manager can read off their service's figure. Its `Alone` is empty, since those don't add up.
+- Numbers are plain digits, and zero is `0`. Lines end in CR LF, as in the transfer log's file.
+
+These must always hold:
+
+- A system's Minutes, Alone and With plan are the same in the file as in the ranking, and its services' columns add up to its Minutes.
+- Downloading changes nothing on the page or in the address.
 
 ## Its rules, and what's proved
 
