@@ -17,6 +17,7 @@
 .link-row label { margin: 0; font-size: inherit }
 .link-row .segments { height: 10px; overflow: hidden; border-radius: 3px; background: var(--muted) }
 .minutes { text-align: right }
+.link-row + .hint { margin-top: 10px }
 
 .hours { display: flex; height: 72px; border-bottom: 1px solid var(--input) }
 

@@ -83,3 +83,9 @@ test "a link carries the minutes of a system that stalled, and the panel says so
   expect tab.texts(css("#links .minutes"))[0] == "{stalled} min"
   expect tab.is_visible("A link carries all of its systems' minutes, even when it wasn't at fault.")
 }
+
+test "the note under the links has room above it" {
+  tab = open_tab("/")
+  last_link = tab.bounding_boxes(css(".link-row"))[Link.all.size - 1]
+  expect tab.bounding_box(css("#links > .hint")).y - (last_link.y + last_link.height) >= 8.0
+}
