@@ -59,6 +59,16 @@ fn expect_lane(tab: BrowserTab, chosen: Selection, losses: [Exposed]) {
   verdict = if missed == 0 { "met" } else { "{missed.with_commas()} min" }
   score = counted.max().map(peak => "{verdict} · peak {clock.duration(peak)}") else "not counted"
   moment = tab.value("Moment of failure").to_int() else panic("a minute is a number")
+  loss = losses[moment - chosen.from].loss
   expect tab.texts(css("{lane} p.planned"))
-    == ["With plan {score}", "With plan {clock.duration(losses[moment - chosen.from].loss)} lost"]
+    == ["With plan {score}", "With plan {clock.duration(loss)} lost"]
+  expect standing_out(tab, "{lane} .score").size == Int(missed > 0)
+  expect standing_out(tab, "{lane} .loss").size == Int(loss > service.target)
+}
+
+// Returns the plan's figures that are red, and checks that just those have a warning sign.
+pub fn standing_out(tab: BrowserTab, within: Str) -> List<Text> {
+  red = tab.texts(css("{within}.planned strong.danger"))
+  expect tab.texts(css("{within}.planned strong:has([aria-label='Over target'] svg)")) == red
+  red
 }

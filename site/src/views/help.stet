@@ -56,7 +56,7 @@ view Plans() {
     </li>
     <li>
       <strong class="planned">"A plan's figures are in green italics, and never happened."</strong>
-      " They follow the same four rules, for the same span, hours and service. Everything else shows what did happen."
+      " They follow the same four rules, for the same span, hours and service. In a lane, one that's over target is red, with a warning sign. Everything else shows what did happen."
     </li>
     <li>
       <strong>"A repair's Worth"</strong>

@@ -25,6 +25,8 @@ button.name:hover { background: var(--muted) }
 
 /* The plan's figures have a row to themselves, under those of what happened. */
 p.planned { margin: 0 0 4px; font-size: 11.5px; white-space: nowrap }
+p.planned :global(svg) { width: 1em; height: 1em; margin-right: 2px; stroke-width: 2.75 }
+.score { justify-self: start }
 .loss { grid-column: -2 }
 
 @media (width >= 720px) {
@@ -36,6 +38,12 @@ p.planned { margin: 0 0 4px; font-size: 11.5px; white-space: nowrap }
 @media (width < 720px) {
   p.planned { grid-row: 3; font-size: 11px }
   .loss { justify-self: end }
+}
+
+/* With their warning signs, the two don't fit side by side on a narrow phone. */
+@media (width < 420px) {
+  p.score { margin-bottom: -4px }
+  p.loss { grid-row: 4 }
 }
 
 .incident { margin-top: 6px; padding: 5px 10px; border-radius: 6px; background: var(--muted) }

@@ -86,20 +86,34 @@ view Readout(reading: Reading, is_missed: Bool) {
 
 view WithPlan(service: Service) {
   live score = planning.figures.scores[Int(service)]
-  live loss = planning.tracks[Int(service)].readings[failure.minute].loss
+  live reading = planning.tracks[Int(service)].readings[failure.minute]
+  live is_missed = planning.tracks[Int(service)].misses(@reading)
 
   <p class="planned score">
     "With plan "
     if @score.worst is some(worst) {
-      <strong>
+      <PlannedFigure is_missed={@score.missed > 0}>
         if @score.missed == 0 { "met" } else { "{@score.missed.with_commas()} min" }
-      </strong>
+      </PlannedFigure>
       " · peak {clock.duration(worst.loss)}"
     } else {
       "not counted"
     }
   </p>
-  <p class="planned loss">"With plan " <strong>"{clock.duration(@loss)} lost"</strong></p>
+  <p class="planned loss">
+    "With plan "
+    <PlannedFigure is_missed={@is_missed}>"{clock.duration(@reading.loss)} lost"</PlannedFigure>
+  </p>
+}
+
+// The plan's green would make a miss look safe, and red alone isn't seen by everyone.
+view PlannedFigure(is_missed: Bool, children: view()) {
+  <strong class.danger={is_missed}>
+    if is_missed {
+      <span role="img" aria-label="Over target"><Icon name={icons.triangle_alert}/></span>
+    }
+    children()
+  </strong>
 }
 
 view Verdict(score: Score) {

@@ -2,6 +2,7 @@ import test_tabs { css, open_tab }
 import ../chart_checks { minutes_filled }
 import ../gestures { lane_chart, start_drag, text }
 import ../oracle { friday, saturday }
+import ../plan_checks { standing_out }
 import ../rules/network { Service }
 
 with test_tabs
@@ -50,4 +51,36 @@ test "the incidents in the span are explained under the lanes" {
   expect text(tab, ".incident").starts_with("Storm, Fri 12:") and tab.count(css(".incident")) == 1
   tab.click("Earlier")
   expect tab.count(css(".incident")) == 0
+}
+
+test "a plan's missed minutes stand out, and so does its loss when that's over target" {
+  tab = open_tab("/?week=4&from=5760&to=7200&plan=monitors-fiber-12.cabinets-vpn-15")
+  expect text(tab, "#moment strong") == "Fri 15:05"
+  expect standing_out(tab, "#lane-surgery p") == ["236 min", "2 h 24 min lost"]
+  expect text(tab, "#lane-intensive_care p strong") == "4 min | 11 min lost"
+  expect standing_out(tab, "#lane-intensive_care p") == ["4 min"]
+  expect text(tab, "#lane-pharmacy p strong") == "met | 16 min lost"
+  expect standing_out(tab, "#lane-pharmacy p").is_empty()
+}
+
+test "a plan's loss doesn't stand out while it's exactly on target" {
+  tab = open_tab("/?week=4&from=5760&to=7200&at=6506&plan=monitors-fiber-12")
+  expect text(tab, "#lane-surgery .loss") == "With plan 45 min lost"
+  expect standing_out(tab, "#lane-surgery .loss").is_empty()
+  tab.press(".")
+  expect standing_out(tab, "#lane-surgery .loss") == ["46 min lost"]
+}
+
+test "a plan's longest figures run into neither each other nor the chart" {
+  tab = open_tab("/?week=27&from=0&to=10080&plan=monitors-fiber-12")
+  expect standing_out(tab, "#lane-pharmacy p") == ["550 min", "1 h 42 min lost"]
+  for width in [360, 390, 420, 720, 1280] {
+    tab.resize(width, 800)
+    score = tab.bounding_box(css("#lane-pharmacy .score"))
+    for other in [".loss", ".plot"] {
+      expect not score.overlaps(tab.bounding_box(css("#lane-pharmacy {other}")))
+    }
+
+    expect not tab.overflows_horizontally(css("#lane-pharmacy"))
+  }
 }
