@@ -1,5 +1,5 @@
 section { flex: 1 }
-header button { margin-left: auto }
+header h2 { flex: auto }
 
 .ranks { max-height: 382px }
 .ranks :global(td:first-child) { width: 100% }

@@ -1,4 +1,5 @@
 // The systems that are responsible for missed targets, and those that have been put out of view.
+import browser
 import fields
 import icons { Icon }
 import text_search
@@ -7,6 +8,7 @@ import widgets/combobox { MultiSelect, Option }
 import ../dashboard
 import ../planning
 import ../plans/trial { Compared }
+import ../ranking_file
 import ../rules/blame { Blame }
 import ../rules/network { System }
 
@@ -32,6 +34,13 @@ fn standing(of: Compared) -> Standing {
   }
 }
 
+fn download() {
+  week = dashboard.week_number
+  planned = if planning.has_plan { planning.figures } else { none }
+  text = ranking_file.to_csv(week, dashboard.filter, dashboard.figures, planned)
+  Files.download(File([text], "ranking-week-{week}.csv"))
+}
+
 pub view Ranking() {
   live planned: List<Blame> = if planning.has_plan { planning.figures.ranking } else { [] }
   live rows = trial.compare(dashboard.figures.ranking, @planned).map(it => standing(it))
@@ -48,6 +57,9 @@ pub view Ranking() {
   <section class="panel" id="ranking" aria-label="Systems responsible">
     <header>
       <h2>"Systems responsible"</h2>
+      <button class="small" disabled={dashboard.figures.counts_nothing()} on.click={download()}>
+        <Icon name={icons.download}/>"Download ranking"
+      </button>
       if dashboard.focus is some(service) {
         <button
           class="small"
