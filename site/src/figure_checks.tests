@@ -3,6 +3,7 @@ import test_tabs { BrowserTab, css }
 import ./gestures { text }
 import ./oracle { Exposed, Selection }
 import ./plan_oracle
+import ./ranking_file_checks { expect_ranking_file }
 import ./rules/clock
 import ./rules/network { Link, Service, System }
 
@@ -91,7 +92,8 @@ fn expect_ranking(tab: BrowserTab, chosen: Selection, misses: [Exposed], any_ord
   newly_blamed = oracle.ranking(
     planned_in_view.filter(it => not in_view.any(other => other.system == it.system))
   )
-  rows = (oracle.ranking(in_view) + newly_blamed.map(it => (it.0, 0))).map(((system, minutes)) => {
+  ranked = oracle.ranking(in_view) + newly_blamed.map(it => (it.0, 0))
+  rows = ranked.map(((system, minutes)) => {
     alone = misses.count(it => it.system == system and it.next_oldest <= it.service.target)
     with_plan = if chosen.plan.is_empty() {
       ""
@@ -103,6 +105,7 @@ fn expect_ranking(tab: BrowserTab, chosen: Selection, misses: [Exposed], any_ord
   })
 
   expect_rows(tab.texts(css("#ranking tbody tr")), rows, any_order)
+  expect_ranking_file(tab, chosen, ranked.map(it => it.0), misses, planned)
 
   hidden = misses.size - in_view.size
   hidden_with_plan = planned.size - planned_in_view.size
