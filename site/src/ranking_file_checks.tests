@@ -47,6 +47,11 @@ fn figures(
 ) -> Text {
   own = misses.filter(it => systems.has(it.system))
   by_service = chosen.services().map(service => "{own.count(it => it.service == service)}")
-  with_plan = if chosen.plan.is_empty() { "" } else { ",{planned.count(it => systems.has(it.system))}" }
+  with_plan = if chosen.plan.is_empty() {
+    ""
+  } else {
+    ",{planned.count(it => systems.has(it.system))}"
+  }
+
   "{by_service.join(",")},{own.size},{alone}{with_plan}\r\n"
 }

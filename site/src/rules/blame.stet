@@ -92,6 +92,7 @@ pub fn rank(misses: [Miss]) -> List<Blame> {
   }
 
   claim every miss in misses { result.any(blame => blame.system == miss.system) }
+  claim every system: System { result.count(blame => blame.system == system) <= 1 }
   claim every i in 1..result.size { result[i - 1].minutes >= result[i].minutes }
 
   everyone =
@@ -100,6 +101,15 @@ pub fn rank(misses: [Miss]) -> List<Blame> {
   prove everyone.sum(blame => blame.minutes) == misses.size
   prove every miss in misses {
     everyone[Int(miss.system)].system == miss.system and everyone[Int(miss.system)].minutes > 0
+  }
+
+  prove every system: System {
+    everyone.count(blame => blame.system == system) == System.all.count(it => it == system)
+  }
+
+  prove every system: System { System.all.count(it => it == system) == 1 }
+  prove every system: System {
+    everyone.filter(blame => blame.minutes > 0).count(blame => blame.system == system) <= 1
   }
 
   everyone.filter(blame => blame.minutes > 0).sorted_by(blame => -blame.minutes)

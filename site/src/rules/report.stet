@@ -26,6 +26,19 @@ pub fn Report.alone(self, system: System) -> Int {
   @misses.count(miss => miss.system == system and miss.is_alone)
 }
 
+// Each system that's in view and behind a miss is ranked once, with all of its minutes.
+pub spec fn is_ranked(found: Report, hidden: [System]) -> Bool {
+  (every system: System { found.ranking.count(it => it.system == system) <= 1 })
+    and (every it in found.ranking {
+      not hidden.has(it.system)
+        and it.minutes == found.misses.count(miss => miss.system == it.system)
+    })
+    and (every miss in found.misses {
+      hidden.has(miss.system) or found.ranking.any(it => it.system == miss.system)
+    })
+    and found.out_of_view == found.misses.count(miss => hidden.has(miss.system))
+}
+
 pub spec fn total_missed(tracks: [Track], filter: Filter) -> Int {
   tracks.sum(track => if filter.includes(track.service) {
     blame.minutes_over(track, filter.period)
@@ -66,6 +79,7 @@ pub fn report(tracks: [Track], filter: Filter) -> Report {
     it.minutes == tracks.sum(track => minutes_due_to(it.system, track, filter))
   }
 
+  claim is_ranked(result, filter.hidden)
   claim every it in result.ranking { it.minutes > 0 and not filter.hidden.has(it.system) }
   claim every miss in result.misses {
     result.ranking.any(it => it.system == miss.system) != filter.hidden.has(miss.system)
@@ -108,8 +122,30 @@ pub fn find_misses(tracks: [Track], filter: Filter) -> List<Miss> {
       == tracks.sum(track => minutes_due_only_to(system, track, filter))
   }
 
+  claim if has_each_service(tracks) {
+    every service: Service {
+      result.filter(miss => miss.service == service)
+        == if filter.includes(service) {
+          misses_in(tracks[Int(service)], filter.period)
+        } else {
+          []
+        }
+    }
+  }
+
   var misses = List<Miss>()
-  for track in tracks {
+  for done, track in tracks {
+    invariant if has_each_service(tracks) {
+      every service: Service {
+        misses.filter(miss => miss.service == service)
+          == if Int(service) < done and filter.includes(service) {
+            misses_in(tracks[Int(service)], filter.period)
+          } else {
+            []
+          }
+      }
+    }
+
     if filter.includes(track.service) { misses.append(misses_in(track, filter.period)) }
   }
 
