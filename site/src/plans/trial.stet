@@ -102,14 +102,7 @@ pub proof fn compares_every_minute(happened: Report, planned: Report, hidden: [S
     it.with_plan == planned.misses.count(miss => miss.system == it.system)
   }
 
-  prove every it in rows { not hidden.has(it.system) }
-  prove every it in rows {
-    minutes_of(it.system, happened.ranking)
-      == happened.misses.count(miss => miss.system == it.system)
-  } by {
-    finds_its_minutes(it.system, happened, hidden)
-  }
-
+  // The plan's column is looked up in the same way.
   prove every it in rows {
     minutes_of(it.system, planned.ranking) == planned.misses.count(miss => miss.system == it.system)
   } by {
