@@ -93,19 +93,26 @@ These are proved of a plan, for any log and incidents. The claims are in site/sr
 - **Adding a repair, unless it replaces one, raises no service's loss at any minute.** No plan has a higher loss than what happened, and neither the minutes won nor a repair's Worth can be negative. (guarantees.stet)
 - **The order of the repairs changes nothing** in any service's loss or stalest system at any minute, with the whole plan or without one of its repairs. (guarantees.stet)
 
+These are proved of the figures for the ranking's file, for any log and filter, with or without a plan. The claims are in site/src/ranking_file.stet. Choosing its columns, deciding whether to write `Out of view`, and putting the figures into text are only tested.
+
+- **A service's total is all of its missed minutes, whatever is out of view.** The totals of Minutes and With plan are the whole selection's too.
+- **The ranking's systems come first, in its order.** No system has two lines, and none that's out of view has one of its own. Each has the Minutes, Alone and With plan that the rules give it. Under a service are just that service's minutes that went to it, and those add up to its Minutes.
+- **Each total is the sum of its column,** counting what's out of view.
+
 ## Where the proofs stop
 
 They end at the values that the rules return. They don't cover the code that passes the page's log and filters to the rules, or anything that's drawn. They take the targets, and which systems each service relies on, from network.stet. They say nothing about a call that panics, and indexes, overflow, and the limits on a span, an hour and a transfer's times are checked at run time wherever the compiler can't prove them.
 
 ## What's only tested
 
-Page tests read back the figures, the ranking, the stretches, the charts, the transfer log's first page and count, and its whole file, and compare them with a slow, separate reading of the log in oracle.tests. They also work out the restore points again from the file alone. They share the invented log, network.stet and the wording of times with the page.
+Page tests read back the figures, the ranking, the stretches, the charts, the ranking's file, the transfer log's first page and count, and its whole file, and compare them with a slow, separate reading of the log in oracle.tests. They also work out the restore points again from the log's file alone. They share the invented log, network.stet and the wording of times with the page.
 
 - dashboard.tests does that in each of the 52 weeks, for a span, hours, a service and hidden systems that are drawn at random, the same ones on each run. It then brings every system into view, and puts them all out of it, and checks that none of a service's figures or charts has changed.
-- It does the same in 16 weeks with a drawn plan of one to eight repairs, and once with no minute counted. What happened has to match the log without the plan. The plan's totals, lanes, ranking, Worth and Link time have to match plan_oracle.tests, which plays each repair out a minute at a time. That no plan changes what happened isn't a claim, since dashboard.stet works that out without the plan.
+- It does the same in 16 weeks with a drawn plan of one to eight repairs, and once with no minute counted. What happened has to match the log without the plan. The plan's totals, lanes and their warning signs, ranking, Worth and Link time have to match plan_oracle.tests, which plays each repair out a minute at a time. That no plan changes what happened isn't a claim, since dashboard.stet works that out without the plan.
 - It also measures the links' and hours' bars in pixels, in eight selections, with no system, some and all out of view.
 - views/details.tests takes each kind of step from page 2 of each table, and failure.tests pins a minute in eight ways and unpins it. Both check that turning a page, pinning and unpinning change no missed minute, peak or rank. That isn't a claim, since the rules are given neither the page nor the pin.
 - planning.tests, views/plan_panel.tests and views/week_table.tests have the owner's eight cases for plans. The last also compares four of the 52 weeks with the oracle, and changes the plan and the selection, to see that no earlier figure shows.
+- views/ranking.tests has the owner's six cases for the ranking's file, and checks that downloading changes nothing on the page or in the address. That isn't a claim, since the download sets no var. views/lanes.tests has the case for a plan's warning signs.
 - app.tests makes the first comparison after every 15 of 150 random clicks, keys and reloads.
 
 These have tests, and no proof from end to end:
@@ -113,7 +120,7 @@ These have tests, and no proof from end to end:
 - The sums in the summary, the sawtooths' paths and colors, and the lengths of the bars.
 - The order of a stretch's systems, and which comes first when ranks or worst losses tie.
 - How many copies are on the way.
-- Brushing, keys, pinning, replay, the tables' pages, the address and the CSV file.
+- Brushing, keys, pinning, replay, the tables' pages, the address and the text of both CSV files.
 - The invented logs.
 - Link time, the exact Worth, the ranking's "With plan" column and the sums in "All weeks". No test makes its workers fail to start.
 
@@ -128,11 +135,12 @@ These have tests, and no proof from end to end:
 - The form for a repair starts with the system's own link, and from the Plan panel with the system that's first in the ranking. Choosing another system offers its interval, and keeps the link. An interval is written in digits alone.
 - Link time follows the span and the hours, but not the service, since a copy uses its link whoever relies on it.
 - A system that's responsible only with the plan comes last in the ranking, with 0 minutes and no bar. An opened service's systems show only what happened.
+- If all 24 hours are chosen one by one, the ranking's file lists them, and doesn't say `All hours`.
 - "All weeks" shows "…" for every figure until all 52 are worked out. Clicking a week keeps the systems that are out of view. It clears the pin, unless that week is already open.
 
 ## The code
 
-In site/src, rules/ has the rules, invented/ makes the logs, plans/ tries repairs on them, and charts/ has the geometry. None of those has a var or a view. dashboard.stet, planning.stet, dragging.stet, failure.stet and commands.stet hold the state, and views/ draws it.
+In site/src, rules/ has the rules, invented/ makes the logs, plans/ tries repairs on them, charts/ has the geometry, and ranking_file.stet writes the ranking's file. None of those has a var or a view. dashboard.stet, planning.stet, dragging.stet, failure.stet and commands.stet hold the state, and views/ draws it.
 
 The page uses Stet's look, data_table, icons, tabs, dialog, tooltips, toasts, shortcuts, range_slider and MultiSelect. It leaves out three parts that might have fitted:
 
