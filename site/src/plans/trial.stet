@@ -102,7 +102,7 @@ pub proof fn compares_every_minute(happened: Report, planned: Report, hidden: [S
     it.with_plan == planned.misses.count(miss => miss.system == it.system)
   }
 
-  // The plan's column is looked up in the same way.
+  // Looking a system up in a ranking gives all of its minutes, even if that's none.
   prove every it in rows {
     minutes_of(it.system, planned.ranking) == planned.misses.count(miss => miss.system == it.system)
   } by {
