@@ -72,36 +72,45 @@ These must always hold:
 
 ## Its rules, and what's proved
 
-These are proved for any transfer log, in any order, and any filter. The claims are in site/src/rules.
+A minute is *counted* if it's in the chosen span and hours. A service *misses* a minute if a failure then would lose more than its target. Every total, stretch and peak below is of counted minutes only.
+
+These four rules are proved for any transfer log, in any order, and any filter. The claims are in site/src/rules.
 
 1. **A copy protects nothing until it has fully arrived.** A system's restore point is when the newest of its arrived copies was taken. One that failed or is still on its way doesn't count, and an old one that arrives late doesn't replace a newer one. (transfers.stet)
-2. **A service recovers only to the oldest of its systems' newest copies.** Every one of its systems can be restored to that point, and the one that's called stalest can't be restored to a minute later. A tie goes to the system that the service lists first. The ages for an opened service's lanes are true too, and the highest of them, counting any that are out of view, is the service's loss. (exposure.stet)
-3. **Each minute over target counts once for each service, and goes to its stalest system.** A selected service's minute in the chosen span and hours is reported exactly once if any of its systems was late then, with its true loss and stalest system. No other minute is reported. The ranking is in order and has just the systems in view that are responsible, and with the minutes that are out of view it adds up to the selected services' total. (end_to_end.stet, scores.stet, blame.stet, report.stet)
-4. **Putting a system out of view never makes a service look safer.** It changes no service's missed minutes or peak, passes no minutes to another system, and lowers no link's or hour's total. (report.stet, breakdown.stet)
+2. **A service recovers only to the oldest of its systems' newest copies.** The system with that copy is its stalest, and a tie goes to the one that the service lists first. In an opened service, each system's age is true, and the highest is the service's loss, even if that system is out of view. (exposure.stet)
+3. **Each minute over target counts once for each service, and goes to its stalest system.** Every missed minute of the selected services is reported once, with its true loss, and no other minute is. The ranking has just the responsible systems that are in view, with the most minutes first. Its minutes and those out of view add up to the total. (end_to_end.stet, scores.stet, blame.stet, report.stet)
+4. **Putting a system out of view never makes a service look safer.** It changes no service's missed minutes or peak, passes no minutes to another system, and lowers no link's or hour's total. The transfer log isn't covered, since it leaves that system's copies out. (report.stet, breakdown.stet)
 
 So are these:
 
-- **"Alone" is the minutes won back by fixing only that system.** If the other systems' copies stay as they were, and that one is never late for any service that relies on it, the selection's missed minutes fall by exactly that many. It says nothing of a partial fix, or of mending a link that other systems share. (repairs.stet)
-- **A stretch over target is one service's unbroken run of missed minutes.** It couldn't be a minute longer at either end, and each missed minute is in exactly one. Its peak is its highest loss, and it names just the systems that were stalest in it. (episodes.stet)
-- **The worst loss** is the largest multiple of its own service's target. (scores.stet)
-- **The transfer log lists just the transfers that it should,** by the owner's rule above, with none missing, extra or repeated. For each system that it covers, they alone give the same restore point as the whole log, at every counted minute. Putting them in the table and the file is only tested. (listing.stet)
+- **"Alone" is the minutes won back by fixing only that system,** so that it never makes any service miss a minute. It says nothing of a partial fix, or of mending a link that other systems share. (repairs.stet)
+- **A stretch over target is one service's unbroken run of missed minutes.** Each missed minute is in exactly one. Its peak is its highest loss, and it names just the systems that were stalest in it. It ends where the counted minutes do, so the real trouble may have been longer and worse. (episodes.stet)
+- **The worst loss is the one that's largest for its service's target.** Twice a short target is worse than just over a long one. (scores.stet)
+- **The transfer log lists just the transfers that the owner's rule above asks for,** each once. For each system that it covers, they give the same restore point as the whole log, at every counted minute. (listing.stet)
 
-These are proved of a plan, for any log and incidents. The claims are in site/src/plans. A plan's figures come from the same functions as the real ones, given a log with more copies in it, so the four rules cover them too.
+These are proved of a plan, for any log and incidents. The claims are in site/src/plans.
 
-- **A plan never has more than eight repairs, or two for one system and link.** A new repair goes at the end, a second one takes the first one's place, and only a ninth is refused, which changes nothing. Reading an interval from the form or the address is only tested. (plan.stet)
-- **A repair copies at each of its turns, and at no other time,** except that it skips just those when its own previous copy is on its way or the system is stalled. A copy fails just if it's taken while the system's copies are being spoiled. The plan's log has the logged copies and those, and no others. How long a copy takes to cross is only tested. (extra_copies.stet)
+- **A plan never has more than eight repairs, or two for one system and link.** A new repair goes at the end, and a second for the same system and link takes the first one's place. A ninth is refused, and changes nothing. (plan.stet)
+- **A repair copies at each of its turns, and at no other time.** It skips a turn only while its previous copy is on its way, or an incident stops the system taking copies. A copy fails just if it's taken while an incident spoils the system's copies. The plan's log has those copies and the logged ones, and no others. (extra_copies.stet)
 - **Adding a repair, unless it replaces one, raises no service's loss at any minute.** No plan has a higher loss than what happened, and neither the minutes won nor a repair's Worth can be negative. (guarantees.stet)
-- **The order of the repairs changes nothing** in any service's loss or stalest system at any minute, with the whole plan or without one of its repairs. (guarantees.stet)
+- **The order of the repairs changes no service's loss or stalest system,** at any minute. (guarantees.stet)
 
-These are proved of the figures for the ranking's file, for any log and filter, with or without a plan. The claims are in site/src/ranking_file.stet. Choosing its columns, deciding whether to write `Out of view`, and putting the figures into text are only tested.
+**How much a plan wins is only tested.** The four rules hold for a plan's log as for any other. But no claim says when an extra copy arrives, so the proofs would still pass if each one crossed at once, even over a cut link.
 
-- **A service's total is all of its missed minutes, whatever is out of view.** The totals of Minutes and With plan are the whole selection's too.
-- **The ranking's systems come first, in its order.** No system has two lines, and none that's out of view has one of its own. Each has the Minutes, Alone and With plan that the rules give it. Under a service are just that service's minutes that went to it, and those add up to its Minutes.
+These are proved of the figures for the ranking's file, for any log and filter, with or without a plan. The claims are in site/src/ranking_file.stet.
+
+- **A service's total is all of its missed minutes, whatever is out of view.** The totals of Minutes and With plan count what's out of view too.
+- **Each system that's in view and was responsible has one line,** with the most minutes first. None that's out of view has a line of its own.
+- **A system's line has its true Minutes, Alone and With plan.** Under a service are just that service's minutes that went to it, and those add up to its Minutes.
 - **Each total is the sum of its column,** counting what's out of view.
+
+Which columns the file has is only tested. So is whether it has a line for `Out of view`, or for a system that's responsible only with the plan.
 
 ## Where the proofs stop
 
-They end at the values that the rules return. They don't cover the code that passes the page's log and filters to the rules, or anything that's drawn. They take the targets, and which systems each service relies on, from network.stet. They say nothing about a call that panics, and indexes, overflow, and the limits on a span, an hour and a transfer's times are checked at run time wherever the compiler can't prove them.
+The proofs cover working out the figures. They don't cover the code on either side: reading the form and the address, passing the log, filters and plan to the rules, and putting the answers on the page or into a file. So it's only tested that the page and its files show the proved figures.
+
+They take the targets, and which systems each service relies on, from network.stet. They say nothing about a call that panics. Indexes, overflow, and the limits on a span, an hour and a transfer's times are checked at run time wherever the compiler can't prove them.
 
 ## What's only tested
 
