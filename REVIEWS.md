@@ -31,3 +31,35 @@ These look deliberate, but each could mislead someone or lose their work.
 5. **A stretch that a filter cuts short isn't marked.** Intensive care was over target from Fri 12:18 to 16:22, for 244 minutes. With `?week=4&from=5760&to=7200&service=intensive_care&hours=12.14`, the table lists two stretches, of 42 and 60 minutes, as if it had recovered at 13:00 and 15:00. Should it mark them?
 6. **"Remove all repairs" can't be undone.** One click, on the button beside "Add a repair", drops a plan of eight. It doesn't ask, and Back doesn't bring the plan back. Should it?
 7. **A peak that's exactly on target reads "met",** though a failure between two minutes would have lost more. That happens on five of the services' days, such as Surgery's in `?week=34&from=4320&to=5760`. The owner has settled this, and it's listed only to show its size.
+
+## 2027-01-08, second review, of fcec909
+
+Two small bugs were found, and no wrong figure. The code is the same as in the review above, so its bug and its questions are still open.
+
+### What was tried
+
+This looked where that review didn't, on the built site in Chromium. It didn't work the figures out again.
+
+- **What's painted.** In screenshots of all 52 weeks, whole and zoomed to 30 minutes, the lanes were colored at each stretch in "Missed targets", and nowhere else. That's about 4,300 stretches.
+- **Sorting.** Every column of the five tables, both ways and through every page. No row was lost or repeated. In 11 days with tied ranks, the ranking, its file and "Most responsible" agreed.
+- **Controls and focus.** Both sliders at their limits, the week menu and the search for systems by keyboard, and keys after the focused button is disabled or removed. Also drags that end outside the window or with a second button, and a replay across a dialog and a new span.
+- **A long sitting with eight repairs.** Over 150 changes of week and a whole replay, memory stayed near 43 MB. A new week took about a third of a second, and a step of a drag about a tenth.
+- **Other displays.** Print, high contrast, dark mode, and cut or overlapping text in all 52 weeks at eight widths.
+
+### Bugs
+
+1. **After a week is chosen, the key for "Zoom in" changes the week, and other keys do nothing.** This is minor, since the menu names the week that's showing.
+   - Input: open the page, click the week menu, and choose week 5. Without clicking anything else, press `w`, `p` and `?`. Wait a second, and press `i`.
+   - Right answer: week 5 stays. README.md says to press `?` for the keys, and that list says that `i` zooms in.
+   - What it did: the first three did nothing. `i` opened week 6 with the same span, so the minutes over target went from 575 to 241. Another `i` opened week 7. Pointing at a lane doesn't bring the keys back, but clicking one does.
+2. **In print, the week's chart is blank just where it's brushed.** The spec doesn't mention printing, and the printed figures are right.
+   - Input: open the page, and print it to PDF without background graphics, which is Chromium's default.
+   - Right answer: the chart shows Friday's storm, as it does on screen. That's the week's worst loss, in a day with 1,018 minutes over target.
+   - What it did: Friday was empty, while the other six days kept their peaks, so it looked the safest day. With the whole week selected, the whole chart was empty. The hours' chart was empty too, and the legend and the other bars were missing their colors. With background graphics on, the charts print properly.
+
+### For the owner to decide
+
+1. **In high-contrast mode, the hours' chart is 24 empty boxes.** With forced colors, 13:00 on the opening Friday has 240 minutes over target, and looks the same as an hour with none. The legend's colors and the links' and ranking's bars go too. A real loss that's over target looks like one that isn't, since only red marks it. Should the page support that mode?
+2. **"Longest" in the summary means the most minutes in all.** In `?week=4&from=0&to=10080` it says "Longest: Laboratory", which has 499. But Laboratory's longest stretch is 214 minutes, and "Missed targets" begins with Intensive care's 244. Should it say "Most minutes"?
+3. **The moment of failure can be in an hour that isn't counted, and no words say so.** In `?week=4&from=5760&to=7200&hours=3&at=6665`, Intensive care reads "met" and "peak 15 min" beside a red "1 h 44 min lost". Each is true, and only the chart's shading explains it. Should the moment be marked "not counted"?
+4. **At 320 px, the summary cuts off its answers.** The opening view has "Bedside moni…" and "Intensive care, Fri 1…", and Surgery's peak runs into its stalest system's name. Both fit at 390 px. Is so narrow a phone meant to work?
