@@ -9,8 +9,7 @@ import ./rules/transfers { Outcome, Transfer }
 // This begins and ends with the table of missed targets showing.
 pub fn expect_log(tab: BrowserTab, chosen: Selection) {
   tab.click("Transfer log")
-  tab.click("Download CSV")
-  in_file = read_file(tab.downloads().last()?.text() else panic("a file was downloaded"))
+  in_file = read_file(download_log(tab))
   expect_restore_points(in_file, chosen)
 
   listed = oracle.listed(chosen)
@@ -24,6 +23,11 @@ pub fn expect_log(tab: BrowserTab, chosen: Selection) {
   }
 
   tab.click("Missed targets")
+}
+
+pub fn download_log(tab: BrowserTab) -> Text {
+  tab.click("Download CSV")
+  tab.downloads().last()?.text() else panic("a file was downloaded")
 }
 
 fn expect_restore_points(in_file: [Transfer], chosen: Selection) {

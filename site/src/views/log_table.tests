@@ -1,5 +1,5 @@
 import test_tabs { BrowserTab, css, open_tab }
-import ../log_checks { cells, read_file }
+import ../log_checks { cells, download_log, read_file }
 import ../oracle { Selection, friday, saturday }
 
 with test_tabs
@@ -84,4 +84,54 @@ test "the copy to recover to is the newest that has arrived, and not the last to
   tab = open_log("/?week=4&from=6734&to=6764&service=intensive_care&hide=records.orders")
   expect column(tab, 1) == List.filled(4, "Bedside monitors")
   expect column(tab, 4) == ["Fri 15:21", "Fri 16:09", "Fri 16:21", "Fri 16:33"]
+}
+
+const headings = "system,link,taken,ended,outcome,taken_minute,ended_minute"
+
+fn note(tab: BrowserTab) -> List<Text> { tab.texts(css("#not-listed")) }
+
+test "the log names a system that's out of view, until it's brought back" {
+  tab = open_log("/?week=4&from=5760&to=7200&service=intensive_care&hide=monitors")
+  expect note(tab) == ["Out of view, and not listed: Bedside monitors"]
+  expect tab.is_visible("1–10 of 290")
+  lines = download_log(tab).lines()
+  expect lines.size == 292
+    and lines[..3] == [
+      headings,
+      "Bedside monitors,Microwave,,,out of view,,",
+      "Medication orders,Metro fiber,Thu 23:54,Thu 23:56,arrived,5754,5756",
+    ]
+
+  tab.click("Remove: Bedside monitors")
+  expect note(tab).is_empty() and download_log(tab).lines().size == 1 + 400
+}
+
+test "it names them in alphabetical order, and only if the service relies on them" {
+  tab = open_log("/?week=4&from=5760&to=7200&hide=triage.blood")
+  expect note(tab) == ["Out of view, and not listed: Blood bank, Triage board"]
+  lines = download_log(tab).lines()
+  expect lines.size == 3 + 793
+    and lines[..3] == [
+      headings,
+      "Blood bank,Internet VPN,,,out of view,,",
+      "Triage board,Microwave,,,out of view,,",
+    ]
+
+  tab.click(css("#lane-billing button"))
+  expect note(tab).is_empty() and download_log(tab).lines().size == 1 + 109
+}
+
+test "it names them when no transfer is left to list" {
+  tab = open_log("/?week=4&from=5760&to=7200&service=intensive_care&hide=monitors.records.orders")
+  expect download_log(tab).lines() == [
+    headings,
+    "Bedside monitors,Microwave,,,out of view,,",
+    "Medication orders,Metro fiber,,,out of view,,",
+    "Patient records,Metro fiber,,,out of view,,",
+  ]
+}
+
+test "it names none when no minute is counted" {
+  tab = open_log("/?week=4&from=5760&to=5880&hours=9&hide=monitors")
+  expect note(tab).is_empty() and download_log(tab).lines() == [headings]
 }
