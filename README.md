@@ -28,6 +28,7 @@ Apart from a plan's outline, color on a chart means minutes over target, and say
 - **A tied minute goes whole to the system that the service lists first.**
 - **A link carries all of its systems' minutes,** even when it wasn't at fault. So an upgrade of the patient index counts against Metro fiber.
 - **The transfer log has the copies that a service would recover to.** The table and the file cover the systems that are in view and that the chosen service, if there is one, relies on. They list a transfer, once, if in some counted minute it was taken, on its way or ending, or was its system's newest fully arrived copy, however long before that it arrived. If no minute is counted, nothing is listed.
+- **The transfer log names each system that's out of view, and that it would otherwise cover.** The file has a line for each, straight after the headings and in alphabetical order, as `Bedside monitors,Microwave,,,out of view,,`. Above the table, a note reads "Out of view, and not listed:" and the same names. They aren't in the table's count. If there are none, or no minute is counted, there's no such line or note.
 - **A new selection turns either table back to page 1.** Any change of week, span, hours, service or systems in view does that, and keeps the tab, order and rows per page. Pointing, pinning and replay leave the page alone. None of these settings is in the address, so a reload resets them.
 - **A pinned minute can be let go by itself.** Unpin, or the key `u`, works whenever a minute is pinned, even one outside the span. It stops any replay, takes the pin out of the address and the copied link, and puts the moment of failure back at the selection's worst. It changes no filter. Another week or "Clear filters" also clears the pin.
 
@@ -79,7 +80,7 @@ These four rules are proved for any transfer log, in any order, and any filter. 
 1. **A copy protects nothing until it has fully arrived.** A system's restore point is when the newest of its arrived copies was taken. One that failed or is still on its way doesn't count, and an old one that arrives late doesn't replace a newer one. (transfers.stet)
 2. **A service recovers only to the oldest of its systems' newest copies.** The system with that copy is its stalest, and a tie goes to the one that the service lists first. In an opened service, each system's age is true, and the highest is the service's loss, even if that system is out of view. (exposure.stet)
 3. **Each minute over target counts once for each service, and goes to its stalest system.** Every missed minute of the selected services is reported once, with its true loss, and no other minute is. The ranking has just the responsible systems that are in view, with the most minutes first. Its minutes and those out of view add up to the total. (end_to_end.stet, scores.stet, blame.stet, report.stet)
-4. **Putting a system out of view never makes a service look safer.** It changes no service's missed minutes or peak, passes no minutes to another system, and lowers no link's or hour's total. The transfer log isn't covered, since it leaves that system's copies out. (report.stet, breakdown.stet)
+4. **Putting a system out of view never makes a service look safer.** It changes no service's missed minutes or peak, passes no minutes to another system, and lowers no link's or hour's total. The transfer log isn't covered, since it names that system in place of its copies. (report.stet, breakdown.stet)
 
 So are these:
 
@@ -87,6 +88,7 @@ So are these:
 - **A stretch over target is one service's unbroken run of missed minutes.** Each missed minute is in exactly one. Its peak is its highest loss, and it names just the systems that were stalest in it. It ends where the counted minutes do, so the real trouble may have been longer and worse. (episodes.stet)
 - **The worst loss is the one that's largest for its service's target.** Twice a short target is worse than just over a long one. (scores.stet)
 - **The transfer log lists just the transfers that the owner's rule above asks for,** each once. For each system that it covers, they give the same restore point as the whole log, at every counted minute. (listing.stet)
+- **No system drops out of the transfer log unnamed.** Each transfer that would be listed with everything in view is still listed, or else its system is named as out of view. The names are just those that the owner's rule asks for, each once and in alphabetical order. Writing them into the note and the file is only tested. (listing.stet)
 
 These are proved of a plan, for any log and incidents. The claims are in site/src/plans.
 
@@ -114,7 +116,7 @@ They take the targets, and which systems each service relies on, from network.st
 
 ## What's only tested
 
-Page tests read back the figures, the ranking, the stretches, the charts, the ranking's file, the transfer log's first page and count, and its whole file, and compare them with a slow, separate reading of the log in oracle.tests. They also work out the restore points again from the log's file alone. They share the invented log, network.stet and the wording of times with the page.
+Page tests read back the figures, the ranking, the stretches, the charts, the ranking's file, the transfer log's first page, count and note, and its whole file, and compare them with a slow, separate reading of the log in oracle.tests. They also work out the restore points again from the log's file alone. They share the invented log, network.stet and the wording of times with the page.
 
 - dashboard.tests does that in each of the 52 weeks, for a span, hours, a service and hidden systems that are drawn at random, the same ones on each run. It then brings every system into view, and puts them all out of it, and checks that none of a service's figures or charts has changed.
 - It does the same in 16 weeks with a drawn plan of one to eight repairs, and once with no minute counted. What happened has to match the log without the plan. The plan's totals, lanes and their warning signs, ranking, Worth and Link time have to match plan_oracle.tests, which plays each repair out a minute at a time. That no plan changes what happened isn't a claim, since dashboard.stet works that out without the plan.

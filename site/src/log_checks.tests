@@ -37,8 +37,7 @@ pub fn download_log(tab: BrowserTab) -> Text {
 fn expect_none_left_out_silently(tab: BrowserTab, file: Str, chosen: Selection) {
   in_file = read_file(file)
   is_counted = not chosen.counted_minutes().is_empty()
-  left_out = Selection { ..chosen, hidden: [] }
-    .covered_systems()
+  left_out = Selection { ..chosen, hidden: [] }.covered_systems()
     .filter(system => is_counted and not in_file.any(sent => sent.system == system))
     .sorted_by(system => system.label)
 

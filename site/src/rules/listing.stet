@@ -93,10 +93,42 @@ pub proof fn listing_gives_the_same_restore_point(
     == restore_points(log, system, clock.week)[minute]
 }
 
-pub fn to_csv(log: [Transfer]) -> Text {
+// The systems that would be covered if they were in view, in alphabetical order.
+pub fn out_of_view(filter: Filter) -> List<System> {
+  claim every system: System {
+    result.has(system)
+      == (filter.hidden.has(system)
+        and is_covered(system, Filter { ..filter, hidden: [] })
+        and not filter.period.is_empty())
+  }
+
+  claim every system: System { result.count(it => it == system) <= 1 }
+  claim every i in 1..result.size { result[i - 1].label <= result[i].label }
+
+  if filter.period.is_empty() { return [] }
+  relied_on = filter.service.map(service => service.systems())
+  named =
+    System.all.filter(system => filter.hidden.has(system) and (relied_on?.has(system) else true))
+  prove every system: System { System.all.count(it => it == system) == 1 }
+  prove every system: System { named.count(it => it == system) <= 1 }
+  named.sorted_by(system => system.label)
+}
+
+// Hiding drops no transfer silently: it's still listed, or else its system is named.
+pub proof fn each_transfer_is_listed_or_its_system_named(log: [Transfer], filter: Filter) {
+  claim every sent in select(log, Filter { ..filter, hidden: [] }) {
+    select(log, filter).has(sent) != out_of_view(filter).has(sent.system)
+  }
+}
+
+pub fn to_csv(log: [Transfer], filter: Filter) -> Text {
   var writer = csv.Writer.for_programs(',')
   writer.write_row(["system", "link", "taken", "ended", "outcome", "taken_minute", "ended_minute"])
-  for sent in log {
+  for system in out_of_view(filter) {
+    writer.write_row([system.label, system.link.label, "", "", "out of view", "", ""])
+  }
+
+  for sent in select(log, filter) {
     Transfer { system, taken, ended, outcome } = sent
     writer.write_row([
       system.label,

@@ -36,6 +36,16 @@ pub fn Period.has(self, minute: Int) -> Bool {
   @span.has(minute) and (@hours.is_empty() or @hours.has(clock.hour_of(minute)))
 }
 
+pub fn Period.is_empty(self) -> Bool {
+  claim result == not any minute in 0..clock.week { @has(minute) }
+
+  for minute in @span.from..@span.to {
+    if @has(minute) { return false }
+  }
+
+  true
+}
+
 // Returns where each stretch of the span that isn't counted begins and ends.
 pub fn Period.gaps(self) -> List<(Int, Int)> {
   var gaps = List<(Int, Int)>()

@@ -15,7 +15,7 @@ table Tab  | label: Str {
 }
 
 fn download_log() {
-  text = listing.to_csv(listing.select(dashboard.week.log, dashboard.filter))
+  text = listing.to_csv(dashboard.week.log, dashboard.filter)
   Files.download(File([text], "transfers-week-{dashboard.week_number}.csv"))
 }
 

@@ -28,6 +28,7 @@ fn row_of(sent: Transfer) -> Row {
 pub view LogTable() {
   live pages = paging()
   live rows = listing.select(dashboard.week.log, dashboard.filter).map(row_of)
+  live out_of_view = listing.out_of_view(dashboard.filter).map(system => system.label)
   live table = data_table.table(
     @rows,
     row => "{row.system} {row.taken}",
@@ -37,6 +38,12 @@ pub view LogTable() {
     on.query: @pages.set(value),
   )
 
+  if not @out_of_view.is_empty() {
+    <p id="not-listed" role="status">
+      <span class="swatch hatched"></span>
+      "Out of view, and not listed: {@out_of_view.join(", ")}"
+    </p>
+  }
   <data_table.Table
     table={@table}
     label="Transfers"

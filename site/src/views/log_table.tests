@@ -23,7 +23,8 @@ test "the log lists the selection's transfers, sorts them, and downloads them al
   expect tab.texts(css("#details td"))[..6] == cells(log.sorted_by(it => it.taken - it.ended)[0])
 
   tab.click("Download CSV")
-  expect tab.downloads().map(file => file.text().lines().size) == [log.size + 1]
+  expect tab.downloads().map(file => file.text().lines().size) == [log.size + 2]
+  expect tab.downloads()[0].text().lines()[1] == "Patient records,Metro fiber,,,out of view,,"
 }
 
 test "the table and the file have just the selection's transfers, with those that failed" {
@@ -34,8 +35,9 @@ test "the table and the file have just the selection's transfers, with those tha
   expect log.any(sent => sent.outcome == :failed)
   expect tab.texts(css("#details td")) == log.flat_map(cells)
 
-  tab.click("Download CSV")
-  expect tab.downloads()[0].text().lines()[1..].map(line => "{line}") == log.map(sent => {
+  lines = download_log(tab).lines()
+  expect lines[1] == "Patient index,Metro fiber,,,out of view,,"
+  expect lines[2..].map(line => "{line}") == log.map(sent => {
     [system, link, outcome, taken, ended, _] = cells(sent) else panic("a row has six cells")
     "{system},{link},{taken},{ended},{outcome},{sent.taken},{sent.ended}"
   })
