@@ -7,9 +7,9 @@ const pixelsInPoint = 96 / 72;
 function readObjects(pdf) {
   const objects = new Map();
   for (const [, number, body] of pdf.toString("latin1").matchAll(/^(\d+) 0 obj\n(.*?)\nendobj$/gms)) {
-    const [, head = body, packed] = body.match(/^(.*?) stream\n(.*)\nendstream$/s) ?? [];
-    const isPacked = packed && head.includes("/FlateDecode");
-    const stream = isPacked ? zlib.inflateSync(Buffer.from(packed, "latin1")).toString("latin1") : "";
+    const [, head = body, raw = ""] = body.match(/^(.*?) stream\n(.*)\nendstream$/s) ?? [];
+    const isPacked = head.includes("/FlateDecode");
+    const stream = isPacked ? zlib.inflateSync(Buffer.from(raw, "latin1")).toString("latin1") : raw;
     objects.set(number, { head, stream });
   }
 
