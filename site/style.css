@@ -88,6 +88,9 @@ html, body { background: var(--page); font-variant-numeric: tabular-nums }
 .panel .compact :is(td, th) { height: 33px; padding-block: 0; padding-inline: 6px }
 .panel .listing { --row-background: var(--panel); margin-bottom: 10px }
 
+/* No chart is split between two sheets of paper. */
+.lane, #week-chart, #links, #hours { break-inside: avoid }
+
 /* On a phone, a lane's chart goes under its words, and gets the whole width. */
 @media (width < 720px) {
   :root { --panel-inset: 14px }

@@ -56,3 +56,8 @@ path, line { vector-effect: non-scaling-stroke; stroke-linejoin: round; pointer-
 
 .axis span { position: absolute; padding-left: 4px; border-left: 1px solid var(--border) }
 .axis .midnight { color: var(--foreground); font-weight: 600 }
+
+/* This keeps the cursor's dot whole, where it pokes above a chart at the top of a sheet. */
+@media print {
+  .plot { contain: size }
+}
