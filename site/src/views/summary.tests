@@ -29,3 +29,16 @@ test "the summary doesn't say that no service missed, when no minute is counted"
   tab = open_tab("/?from=6490&to=6553&hours=14")
   expect tab.texts(css("#summary .value"))[..2] == ["Not counted", "Not counted"]
 }
+
+test "the service with the most minutes isn't called the longest, since another's stretch is" {
+  tab = open_tab("/?week=4&from=0&to=10080")
+  expect tab.is_visible("Most minutes: Laboratory")
+  expect tab.texts(css("#details td"))[0] == "Intensive care"
+}
+
+test "the opening view's summary shows whole on a phone" {
+  tab = open_tab("/")
+  tab.resize(390, 800)
+  expect tab.is_visible("Most minutes: Intensive care")
+  expect not tab.overflows_horizontally(css("#summary :is(dt, dd)"))
+}
