@@ -58,7 +58,7 @@ fn expect_summary(tab: BrowserTab, services: [Service], counted: [Exposed], miss
     if counted.is_empty() { "Not counted" } else { misses.size.with_commas() },
     "of {counted.size.with_commas()} service minutes",
     if counted.is_empty() { "Not counted" } else { "{missing.size} of {services.size}" },
-    missing.first().map(it => "Longest: {it.label}") else "",
+    missing.first().map(it => "Most minutes: {it.label}") else "",
     worst.map(it => clock.duration(it.loss)) else "None",
     worst.map(it => "{it.service.label}, {clock.day_and_time(it.minute)}")
       else "No minute is counted",

@@ -1,6 +1,7 @@
 import test_tabs { css, open_tab }
 import ../gestures { text }
 import ../oracle { friday, saturday }
+import ../rules/network { Service }
 
 with test_tabs
 
@@ -12,7 +13,7 @@ test "the summary agrees with the log" {
     == [misses.size.with_commas(), "6 of 7", clock.duration(worst.loss), "Bedside monitors"]
   expect tab.texts(css("#summary dd.hint")) == [
     "of 10,080 service minutes",
-    "Longest: Intensive care",
+    "Most minutes: Intensive care",
     "{worst.service.label}, {clock.day_and_time(worst.minute)}",
     "{misses.count(it => it.system == :monitors)} min, via Microwave",
   ]
@@ -41,4 +42,16 @@ test "the opening view's summary shows whole on a phone" {
   tab.resize(390, 800)
   expect tab.is_visible("Most minutes: Intensive care")
   expect not tab.overflows_horizontally(css("#summary :is(dt, dd)"))
+}
+
+// The summary's columns are narrowest at 390, and just after each change of layout.
+test "whichever service it names, nothing in the summary is cut off at 390 px or wider" {
+  set_time_limit(120s)
+  service = each(Service.all)
+  tab = open_tab("/?week=4&from=0&to=10080&service={service.name}&plan=monitors-fiber-12")
+  expect tab.is_visible("Most minutes: {service.label}")
+  for width in [390, 720, 840, 1240] {
+    tab.resize(width, 800)
+    expect not tab.overflows_horizontally(css("#summary :is(dt, dd)"))
+  }
 }
