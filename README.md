@@ -27,6 +27,7 @@ Apart from a plan's outline, color on a chart means minutes over target, and say
 - **Loss is measured at each whole minute,** since the log's times are no finer. A failure between two minutes could lose up to a minute more.
 - **A tied minute goes whole to the system that the service lists first.**
 - **A link carries all of its systems' minutes,** even when it wasn't at fault. So an upgrade of the patient index counts against Metro fiber.
+- **"Most minutes" in the summary names the service that missed the most minutes in all.** Another may have the longest stretch.
 - **The transfer log has the copies that a service would recover to.** The table and the file cover the systems that are in view and that the chosen service, if there is one, relies on. They list a transfer, once, if in some counted minute it was taken, on its way or ending, or was its system's newest fully arrived copy, however long before that it arrived. If no minute is counted, nothing is listed.
 - **The transfer log names each system that's out of view, and that it would otherwise cover.** The file has a line for each, straight after the headings and in alphabetical order, as `Bedside monitors,Microwave,,,out of view,,`. Above the table, a note reads "Out of view, and not listed:" and the same names. They aren't in the table's count. If there are none, or no minute is counted, there's no such line or note.
 - **A new selection turns either table back to page 1.** Any change of week, span, hours, service or systems in view does that, and keeps the tab, order and rows per page. Pointing, pinning and replay leave the page alone. None of these settings is in the address, so a reload resets them.

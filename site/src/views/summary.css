@@ -6,6 +6,12 @@ dt, dd { overflow: hidden; text-overflow: ellipsis; white-space: nowrap }
 
 .value { font-size: clamp(17px, 1.55vw, 24px); font-weight: 650; letter-spacing: -0.02em; line-height: 1.3 }
 
+/* "Most minutes: Intensive care" has to fit in one column, on a phone and on paper. */
+@media (width < 840px) {
+  dl { column-gap: 8px }
+  dd.hint { font-size: 11.5px }
+}
+
 @media (width < 720px) {
   dl { grid-template-columns: repeat(2, minmax(0, 1fr)) }
 }

@@ -23,7 +23,7 @@ pub view Summary() {
       }
     >
       if dashboard.included_scores.max_by(score => score.missed) is some(most) and most.missed > 0 {
-        "Longest: {most.service.label}"
+        "Most minutes: {most.service.label}"
       }
     </Figure>
     <Worst/>
