@@ -1,5 +1,5 @@
 import random
-import test_tabs { css, open_tab, wait }
+import test_tabs { BrowserTab, css, open_tab, wait }
 import ./gestures { drag, lane_chart, point, start_drag, text, week_chart }
 import ./rules/clock
 
@@ -171,4 +171,49 @@ test "the help explains a plan" {
   ] {
     expect tab.has_text(css("dialog"), words)
   }
+}
+
+// A table has its menu for sorting only on a phone.
+fn menus() -> List<Text> {
+  ["Invented week", "Rows per page", css("#details select[aria-label='Sort by']")]
+}
+
+// All that a key can change, and what each menu holds.
+fn outcome(tab: BrowserTab) -> List<Text> {
+  tab.texts(css("#span, #moment, .scrubber button, dialog h2"))
+    + [tab.address()]
+    + menus().map(menu => tab.value(menu))
+}
+
+test "in any menu, each key does just what it does elsewhere" {
+  set_time_limit(120s)
+  (address, key) = ("/?at=6000", each(Action.all).keys)
+  tab = open_tab(address)
+  tab.resize(390, 800)
+  expect tab.texts(css("select")).size == menus().size
+  untouched = outcome(tab)
+  tab.press(key)
+  expected = outcome(tab)
+  expect expected != untouched
+
+  for menu in menus() {
+    tab.visit(address)
+    tab.press_in(menu, key)
+    expect outcome(tab) == expected
+  }
+}
+
+test "wherever Tab takes the focus, the keys work, unless it's in a field for typing" {
+  set_time_limit(240s)
+  tab = open_tab("/?at=6000&hide=blood&plan=monitors-fiber-12")
+  var minute = 6000, fields = 0
+  while not tab.is_focused("Next page") {
+    tab.press("tab")
+    is_typing = tab.is_focused("Systems out of view")
+    tab.press(".")
+    if is_typing { fields += 1 } else { minute += 1 }
+    expect text(tab, "#moment strong") == clock.day_and_time(minute)
+  }
+
+  expect fields == 1
 }
