@@ -1,4 +1,3 @@
-import widgets/shortcuts
 import widgets/toasts
 import widgets/tooltips
 import ./commands
@@ -16,12 +15,7 @@ import ./views/repair_form { RepairForm }
 import ./views/summary { Summary }
 
 view Page() {
-  var listener = shortcuts.Listener()
-
-  <main
-    on.keydown.escape={dragging.cancel()}
-    on.keydown={if @listener.press(event, commands.all) is some(chosen) { commands.run(chosen) }}
-  >
+  <main on.keydown.escape={dragging.cancel()} on.keydown={commands.press(event)}>
     <Masthead/>
     <div class="charts">
       <div class="charts" id="charts"><Summary/><Overview/><Lanes/></div>

@@ -24,8 +24,17 @@ pub table Action | label: Str                      | keys: Str {
 pub const all = Action.all.map(id => Command { id, label: id.label, keys: id.keys })
 
 pub var shows_help = false
+var listener = shortcuts.Listener()
 
 pub fn close_help() { @shows_help = false }
+
+// A menu counts as a text field, since a letter picks an option there. It keeps the focus after it
+// closes, so the shortcuts come first. While it's open, the browser keeps the keys for it.
+pub fn press(event: KeyEvent) {
+  is_typing = event.in_text_field and Window.find("select:focus", "").is_empty()
+  key = KeyEvent { ..event, in_text_field: is_typing }
+  if @listener.press(key, all) is some(chosen) { run(chosen) }
+}
 
 pub fn run(chosen: Action) {
   // Abandoning a drag puts the brush back, and moving the moment mustn't change the span.

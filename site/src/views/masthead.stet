@@ -48,6 +48,12 @@ view Controls() {
         failure.unpin()
         dashboard.show_week(value)
       }
+      on.keydown={
+        // The list of keys has "Zoom in" as a capital, which would pick the next "Invented week".
+        if event.shift and event.key.lower_ascii() == "i" and not (event.ctrl or event.meta) {
+          event.prevent_default()
+        }
+      }
     >
       for number in 1..=bookmark.last_week {
         <option value="{number}">"Invented week {number}"</option>

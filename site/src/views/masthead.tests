@@ -121,6 +121,12 @@ test "after a week is chosen, the keys do what their list says" {
   expect tab.is_visible("How to read this page")
 }
 
+test "a key that's typed as the capital in the list doesn't change the week either" {
+  tab = open_tab("/")
+  tab.press_in("Invented week", "shift+i")
+  expect tab.value("Invented week") == "4"
+}
+
 test "the arrow keys step through the weeks from the menu" {
   tab = open_tab("/")
   tab.press("tab")
