@@ -167,3 +167,16 @@ test "pointing isn't pinning, so there's nothing to unpin" {
   tab.press("u")
   expect moment(tab) == "Fri 01:00" and tab.is_disabled("Unpin")
 }
+
+test "the moment goes back when the lane that's pointed at closes" {
+  pin = each("&at=6665", "")
+  tab = open_tab("/?week=4&from=5760&to=7200{pin}")
+  tab.click(css("#lane-billing button"))
+  tab.point_at(lane_chart("index"), F64(friday) + 287.5, -100.0)
+  expect moment(tab) == "Fri 04:47"
+  tab.press("enter")
+  tab.hover(css("#lane-billing button"))
+  expect text(tab, "#moment") == "Had it failed Fri 15:05"
+  expect text(tab, "#lane-intensive_care .readout strong") == "1 h 44 min lost"
+  expect tab.is_disabled("Unpin") == pin.is_empty()
+}
