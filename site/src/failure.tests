@@ -1,6 +1,6 @@
 import random
 import test_tabs { BrowserTab, css, open_tab, wait }
-import ./gestures { drag, lane_chart, text }
+import ./gestures { drag, lane_chart, point, start_drag, text }
 import ./oracle { friday }
 import ./rules/clock
 import ./rules/network { Service }
@@ -179,4 +179,46 @@ test "the moment goes back when the lane that's pointed at closes" {
   expect text(tab, "#moment") == "Had it failed Fri 15:05"
   expect text(tab, "#lane-intensive_care .readout strong") == "1 h 44 min lost"
   expect tab.is_disabled("Unpin") == pin.is_empty()
+}
+
+// What the keyboard can do to a lane while the pointer is on it.
+type Upset = close | open_another | untick_link | clear_filters | change_week | help
+
+fn upset_lane(tab: BrowserTab, upset: Upset) {
+  match upset {
+    :close => tab.press_in(css("#lane-billing button"), "enter")
+    :open_another => tab.press_in(css("#lane-surgery button"), "enter")
+    :untick_link => tab.press_in("Metro fiber", "space")
+    :clear_filters => tab.press_in("Clear filters", "enter")
+    :change_week => tab.press_in("Invented week", "down")
+    :help => for key in ["?", "escape"] { tab.press(key) }
+  }
+}
+
+test "whatever happens to a lane, once the pointer is away the page is as its link opens it" {
+  set_time_limit(120s)
+  (upset, is_dragging) = (each(Upset.all), each(false, true))
+  tab = open_tab("/?service=billing{if is_dragging { "" } else { "&at=6000" }}")
+
+  // Nothing scrolls in so tall a window, and no other chart takes the place of the last lane.
+  tab.resize(1280, 1600)
+  chart = lane_chart("index")
+  if is_dragging { start_drag(tab, chart, 5900, 6100) } else { point(tab, chart, 6100) }
+  upset_lane(tab, upset)
+  tab.point_at(css("h1"), 1.0, 1.0)
+  if is_dragging { tab.pointer_up() }
+
+  shown = text(tab, "#span, #moment, .readout")
+  expect tab.count(css(".marquee")) == 0
+  tab.press_in("Copy link", "enter")
+  tab.visit("/?{(tab.copied() else "").cut('?').1 else ""}")
+  expect text(tab, "#span, #moment, .readout") == shown
+}
+
+test "pointing at a lane goes on while other lanes close" {
+  tab = open_tab("/?service=surgery")
+  tab.focus(css("#lane-surgery button"))
+  tab.point_at(lane_chart("emergency"), F64(friday) + 60.5, -10.0)
+  tab.press("enter")
+  expect tab.count(css(".systems")) == 0 and moment(tab) == "Fri 01:00"
 }
