@@ -32,6 +32,7 @@ Apart from a plan's outline, color on a chart means minutes over target, and say
 - **The transfer log names each system that's out of view, and that it would otherwise cover.** The file has a line for each, straight after the headings and in alphabetical order, as `Bedside monitors,Microwave,,,out of view,,`. Above the table, a note reads "Out of view, and not listed:" and the same names. They aren't in the table's count. If there are none, or no minute is counted, there's no such line or note.
 - **A new selection turns either table back to page 1.** Any change of week, span, hours, service or systems in view does that, and keeps the tab, order and rows per page. Pointing, pinning and replay leave the page alone. None of these settings is in the address, so a reload resets them.
 - **A pinned minute can be let go by itself.** Unpin, or the key `u`, works whenever a minute is pinned, even one outside the span. It stops any replay, takes the pin out of the address and the copied link, and puts the moment of failure back at the selection's worst. It changes no filter. Another week or "Clear filters" also clears the pin.
+- **When no chart is being pointed at, the moment of failure is the one that a copied link opens at.** That's the pinned minute if it's in the span, and otherwise the worst. A lane that closes under the pointer is no longer pointed at, and a drag on it is abandoned.
 - **The listed keys work from a closed menu too,** such as the week's, and none of them changes what's chosen in it. The arrow keys still step through it. Typing in a field, or in the form for a repair, sets off no shortcut.
 - **The charts, bars, hatching and legend print as they show on screen,** with or without background graphics. A printout is always in light colors, and no chart is split between two sheets.
 
@@ -127,6 +128,7 @@ Page tests read back the figures, the ranking, the stretches, the charts, the ra
 - views/details.tests takes each kind of step from page 2 of each table, and failure.tests pins a minute in eight ways and unpins it. Both check that turning a page, pinning and unpinning change no missed minute, peak or rank. That isn't a claim, since the rules are given neither the page nor the pin.
 - planning.tests, views/plan_panel.tests and views/week_table.tests have the owner's eight cases for plans. The last also compares four of the 52 weeks with the oracle, and changes the plan and the selection, to see that no earlier figure shows.
 - views/ranking.tests has the owner's six cases for the ranking's file, and checks that downloading changes nothing on the page or in the address. That isn't a claim, since the download sets no var. views/lanes.tests has the case for a plan's warning signs.
+- failure.tests also closes or changes a lane in six ways while it's pointed at or dragged, and then compares the page with its copied link.
 - commands.tests presses each key in each of the page's menus, and one key at every stop of Tab. views/summary.tests checks that the summary is whole, for each service, at four widths from 390 px.
 - test/print.mjs has Chromium print ten views on Letter paper, with and without background graphics. It reads the PDF back, and checks that each sawtooth, bar, swatch and hatching on the screen is there, whole and uncovered.
 - app.tests makes the first comparison after every 15 of 150 random clicks, keys and reloads.

@@ -17,17 +17,35 @@ pub view Plot(
   loss: Int,
   planned: Text? = none,
 ) {
+  var has_pointer = false
   live span = dashboard.span
   live top = max(F64(peak) * 1.08, F64(target) * 1.4)
 
+  // A chart that's removed never hears the pointer leave it, or its drag end.
+  task let_go_when_removed {
+    on_exit(() => if @has_pointer {
+      failure.end_hover()
+      dragging.cancel()
+    })
+
+    await sleep(forever)
+  }
+
   <div
     class="plot"
-    on.pointerdown={dragging.press(:lane, event)}
+    on.pointerdown={
+      @has_pointer = true
+      dragging.press(:lane, event)
+    }
     on.pointermove={
+      @has_pointer = true
       dragging.move(event)
       if not event.touch { failure.hover(dragging.minute_under(:lane, event)) }
     }
-    on.pointerleave={failure.end_hover()}
+    on.pointerleave={
+      @has_pointer = false
+      failure.end_hover()
+    }
     on.pointerup={dragging.release(event)}
     on.pointercancel={dragging.cancel()}
   >
