@@ -63,17 +63,25 @@ These must always hold:
     Patient index,0,0,0,1
     Total,268,268,,141
 
-- **The first line** has the week, the span as the page words it, and either `All hours` or the chosen ones in rising order, as `Hours 01 02`.
+- **The first line** has the week, the span as the page words it, and either `All hours` or the chosen ones in rising order, as `Hours 01 02`. If all 24 are chosen one by one, it lists them.
 - **The headings** are `System`, each service in the lanes' order or else just the chosen one, `Minutes` and `Alone`. With a plan, `With plan` comes last. The other columns always give what happened.
 - **Each row of the ranking has a line,** in the ranking's opening order, however it's been sorted since. Under a service are the minutes of that service that went to that system.
-- **Systems that are out of view share one line, `Out of view`,** just before the last. It's there only if they have minutes, with or without the plan, as the note under the ranking is. Its `Alone` is empty. The ticket didn't ask for this line, but without it, hiding a system would lower a service's total, against rule 4 below.
+- **Systems that are out of view share one line, `Out of view`,** just before the last. It's there only if they have minutes, with or without the plan, as the note under the ranking is. Its `Alone` is empty. Without this line, hiding a system would lower a service's total, against rule 4 below.
 - **The last line, `Total`,** adds up each column, so a manager can read off their service's figure. Its `Alone` is empty, since those don't add up.
+- **The file doesn't list the plan's repairs.** The copied link holds them.
 - Numbers are plain digits, and zero is `0`. Lines end in CR LF, as in the transfer log's file.
 
 These must always hold:
 
 - A system's Minutes, Alone and With plan are the same in the file as in the ranking, and its services' columns add up to its Minutes.
 - Downloading changes nothing on the page or in the address.
+
+## Limits that the owner has settled
+
+- Nothing warns when a plan overfills a link.
+- "Remove all repairs" can't be undone.
+- A stretch that a filter cuts short isn't marked, nor is a moment of failure in an hour that isn't counted.
+- Forced high-contrast colors, and widths under 390 px, aren't supported.
 
 ## Its rules, and what's proved
 
@@ -138,7 +146,7 @@ These have tests, and no proof from end to end:
 - The sums in the summary, the sawtooths' paths and colors, and the lengths of the bars.
 - The order of a stretch's systems, and which comes first when ranks or worst losses tie.
 - How many copies are on the way.
-- Brushing, keys, pinning, replay, the tables' pages, the address and the text of both CSV files.
+- Brushing, keys, pointing, pinning, replay, printing, the tables' pages, the address and the text of both CSV files.
 - The invented logs.
 - Link time, the exact Worth, the ranking's "With plan" column and the sums in "All weeks". No test makes its workers fail to start.
 
@@ -153,12 +161,11 @@ These have tests, and no proof from end to end:
 - The form for a repair starts with the system's own link, and from the Plan panel with the system that's first in the ranking. Choosing another system offers its interval, and keeps the link. An interval is written in digits alone.
 - Link time follows the span and the hours, but not the service, since a copy uses its link whoever relies on it.
 - A system that's responsible only with the plan comes last in the ranking, with 0 minutes and no bar. An opened service's systems show only what happened.
-- If all 24 hours are chosen one by one, the ranking's file lists them, and doesn't say `All hours`.
 - "All weeks" shows "…" for every figure until all 52 are worked out. Clicking a week keeps the systems that are out of view. It clears the pin, unless that week is already open.
 
 ## The code
 
-In site/src, rules/ has the rules, invented/ makes the logs, plans/ tries repairs on them, charts/ has the geometry, and ranking_file.stet writes the ranking's file. None of those has a var or a view. dashboard.stet, planning.stet, dragging.stet, failure.stet and commands.stet hold the state, and views/ draws it.
+In site/src, rules/ has the rules, invented/ makes the logs, plans/ tries repairs on them, charts/ has the geometry, and ranking_file.stet writes the ranking's file. None of those has a var or a view. dashboard.stet, planning.stet, dragging.stet, failure.stet and commands.stet hold the state, and views/ draws it. test/ has the script that prints the built site.
 
 The page uses Stet's look, data_table, icons, tabs, dialog, tooltips, toasts, shortcuts, range_slider and MultiSelect. It leaves out three parts that might have fitted:
 
