@@ -68,9 +68,14 @@ export async function withChromium(work) {
   // This is Stet's own setting, for a machine where Chromium's sandbox can't start.
   if (process.env.STET_NO_BROWSER_SANDBOX === "1") flags.push("--no-sandbox");
   const browser = spawn(process.env.CHROME_PATH ?? process.env.CHROME ?? "chromium", flags, {
-    stdio: ["ignore", "ignore", "ignore", "pipe", "pipe"],
+    stdio: ["ignore", "ignore", "pipe", "pipe", "pipe"],
     timeout: 300_000,
   });
+
+  // Chromium's helper processes outlive it for a moment, and still write to the profile. They share
+  // its standard error, so that closes only when the last of them has ended.
+  browser.stderr.resume();
+  const closed = once(browser, "close");
 
   const send = connect(browser);
   const exited = once(browser, "exit");
@@ -80,7 +85,7 @@ export async function withChromium(work) {
   } finally {
     server.close();
     browser.kill();
-    await exited;
+    await closed;
     fs.rmSync(profile, { recursive: true, force: true, maxRetries: 10 });
   }
 }
