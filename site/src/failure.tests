@@ -222,3 +222,10 @@ test "pointing at a lane goes on while other lanes close" {
   tab.press("enter")
   expect tab.count(css(".systems")) == 0 and moment(tab) == "Fri 01:00"
 }
+
+test "the moment is the span's start when no minute is counted" {
+  tab = open_tab("/?week=4&from=5760&to=5880&hours=9&plan=monitors-fiber-12")
+  expect text(tab, "#moment") == "Had it failed Fri 00:00"
+  expect text(tab, "#lane-intensive_care :is(.readout > *, .score)")
+    == "15 min lost | Bedside monitors, 23:45 | With plan not counted"
+}

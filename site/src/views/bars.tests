@@ -89,3 +89,13 @@ test "the note under the links has room above it" {
   last_link = tab.bounding_boxes(css(".link-row"))[Link.all.size - 1]
   expect tab.bounding_box(css("#links > .hint")).y - (last_link.y + last_link.height) >= 8.0
 }
+
+test "a link is ticked while any of its systems is in view, and ticking it shows them all" {
+  tab = open_tab("/?hide=monitors")
+  figures = "#summary > :first-child .value, #out-of-view strong"
+  expect tab.is_checked("Microwave") and text(tab, figures) == "1,018 | 244 min out of view."
+  tab.click("Microwave")
+  expect text(tab, figures) == "1,018 | 927 min out of view."
+  tab.click("Microwave")
+  expect text(tab, figures) == "1,018" and tab.is_visible("Hide Bedside monitors")
+}

@@ -137,3 +137,13 @@ test "it names none when no minute is counted" {
   tab = open_log("/?week=4&from=5760&to=5880&hours=9&hide=monitors")
   expect note(tab).is_empty() and download_log(tab).lines() == [headings]
 }
+
+test "the file is named for its week, and is the same however the table is sorted" {
+  tab = open_log("/?week=38&from=0&to=10080&service=imaging&hide=index&plan=images-fiber-60")
+  file = download_log(tab)
+  expect tab.downloads()[0].name == "transfers-week-38.csv"
+  expect file.lines()[..2] == [headings, "Patient index,Metro fiber,,,out of view,,"]
+  expect file.lines().size == 2 + 507 and read_file(file).size == 507
+  tab.click("On the way")
+  expect download_log(tab) == file
+}

@@ -134,3 +134,20 @@ test "the arrow keys step through the weeks from the menu" {
   for _ in 0..2 { tab.press("down") }
   expect week_span_and_total(tab) == ["6", "Fri 00:00 to 24:00", "241"]
 }
+
+const pinned_and_filtered = "/?week=4&from=5760&to=7200&service=surgery&hide=blood&at=6000"
+
+test "another week clears the pin, and keeps the filters" {
+  tab = open_tab(pinned_and_filtered)
+  tab.type("Invented week", "Invented week 5")
+  expect tab.address() == "/?week=5&from=5760&to=7200&service=surgery&hide=blood"
+  expect text(tab, "#moment") == "Had it failed Fri 15:36"
+  expect tab.texts(css("#summary .value"))[0] == "119"
+}
+
+test "clearing the filters clears the pin too" {
+  tab = open_tab(pinned_and_filtered)
+  tab.click("Clear filters")
+  expect tab.address() == "/?week=4&from=0&to=10080"
+  expect text(tab, "#moment") == "Had it failed Fri 15:05"
+}

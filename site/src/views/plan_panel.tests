@@ -102,3 +102,16 @@ test "typing a system's initial in the form runs no shortcut" {
   tab.press("escape")
   expect tab.count(css("dialog")) == 0 and tab.address() == friday
 }
+
+test "the form starts with the ranking's first system, or else with the first of all" {
+  (address, fields) = each(
+    ("/", "monitors microwave 12"),
+    ("/?hide=monitors", "schedule microwave 30"),
+    ("/?service=billing", "records fiber 10"),
+  )
+
+  tab = open_tab(address)
+  tab.click("Add a repair")
+  labels = ["Send extra copies of", "Over the link", "Minutes between copies"]
+  expect labels.map(label => tab.value(label)).join(" ") == fields
+}

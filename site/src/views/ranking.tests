@@ -165,3 +165,14 @@ test "the button fits the panel on a phone, with a service chosen" {
   expect tab.is_visible("Download ranking")
   expect not tab.overflows_horizontally(css("#ranking header"))
 }
+
+test "the file lists all 24 hours if they were chosen one by one" {
+  tab = open_tab("/?week=4&from=5760&to=7200&service=surgery")
+  for hour in 0..24 { tab.click(css("#hour-{hour}")) }
+  expect downloaded(tab) == [
+    "Week 4,Fri 00:00 to 24:00,Hours 00 01 02 03 04 05 06 07 08 09 10 11 12 13 14 15 16 17 18 19 20 21 22 23",
+    "System,Surgery,Minutes,Alone",
+    "Surgery schedule,236,236,236",
+    "Total,236,236,",
+  ]
+}

@@ -134,3 +134,12 @@ test "the weeks stay on one page when they're sorted" {
   won = tab.texts(css("#details td:last-child")).filter_map(cell => cell.replace(",", "").to_int())
   expect won.size == 52 and won == won.sorted()
 }
+
+test "opening another week keeps the systems that are out of view" {
+  set_time_limit(120s)
+  tab = open_weeks("/?week=4&from=5760&to=7200&hide=blood&at=6000")
+  tab.click("Week 5")
+  expect tab.address() == "/?week=5&from=0&to=10080&hide=blood"
+  expect tab.texts(css("#summary .value"))[0] == "3,108"
+  expect text(tab, "#out-of-view") == "486 min out of view. They still count."
+}
