@@ -1,10 +1,10 @@
 import test_tabs { BrowserTab, becomes_true, css, open_tab, wait }
 import ./bookmark
-import ./chart_checks { expect_charts }
-import ./figure_checks { expect_figures }
-import ./log_checks { expect_log }
-import ./oracle { Selection }
-import ./plan_checks { expect_plan }
+import ./testing/chart_checks { expect_charts }
+import ./testing/figure_checks { expect_figures }
+import ./testing/log_checks { expect_log }
+import ./testing/oracle { Selection }
+import ./testing/plan_checks { expect_plan }
 
 with test_tabs
 

@@ -1,6 +1,6 @@
 import random
 import test_tabs { BrowserTab, css, open_tab, wait }
-import ./gestures { drag, lane_chart, point, start_drag, text, week_chart }
+import ./testing/gestures { drag, lane_chart, point, start_drag, text, week_chart }
 import ./rules/clock
 
 with test_tabs

@@ -1,12 +1,12 @@
 // The whole page against the oracle, in each week, with every filter drawn at random.
 import random
 import test_tabs { css, open_tab }
-import ./bar_checks
-import ./chart_checks { expect_charts, services_shown }
-import ./figure_checks { expect_figures }
-import ./log_checks { expect_log }
-import ./oracle { Selection }
-import ./plan_checks { expect_plan }
+import ./testing/bar_checks
+import ./testing/chart_checks { expect_charts, services_shown }
+import ./testing/figure_checks { expect_figures }
+import ./testing/log_checks { expect_log }
+import ./testing/oracle { Selection }
+import ./testing/plan_checks { expect_plan }
 import ./plans/plan { Repair }
 import ./rules/network { Link }
 

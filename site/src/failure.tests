@@ -1,7 +1,7 @@
 import random
 import test_tabs { BrowserTab, css, open_tab, wait }
-import ./gestures { drag, lane_chart, point, start_drag, text }
-import ./oracle { friday }
+import ./testing/gestures { drag, lane_chart, point, start_drag, text }
+import ./testing/oracle { friday }
 import ./rules/clock
 import ./rules/network { Service }
 

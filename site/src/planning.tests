@@ -1,6 +1,6 @@
 // The owner's cases. A pair of figures gives what happened, and then the figure with the plan.
 import test_tabs { BrowserTab, css, open_tab }
-import ./gestures { add_repair, text }
+import ./testing/gestures { add_repair, text }
 
 with test_tabs
 

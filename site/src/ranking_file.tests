@@ -1,5 +1,5 @@
 import ./rules/exposure
-import ./rules/samples
+import ./testing/samples
 import ./rules/transfers { Transfer }
 
 // Returns the lines below the headings. `extra` has the copies that a plan adds.

@@ -1,7 +1,7 @@
 import random
 import ../invented/incidents { invent }
 import ../invented/replication { invent_week }
-import ../plan_oracle
+import ../testing/plan_oracle
 import ../rules/network { Link, System }
 import ./plan { Interval }
 

@@ -1,5 +1,5 @@
 import ./report { Filter, find_misses }
-import ./samples
+import ../testing/samples
 
 test "a bar has its minutes by link, apart from those that are out of view" {
   misses = find_misses(samples.tracks(), Filter {})

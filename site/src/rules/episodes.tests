@@ -1,5 +1,5 @@
 import ./report { Filter, find_misses }
-import ./samples
+import ../testing/samples
 
 test "an episode goes on when the stalest system changes, and ends at a gap" {
   episodes = join(find_misses(samples.tracks(), Filter {}))

@@ -1,4 +1,4 @@
-import ./samples
+import ../testing/samples
 import ./transfers { Outcome, log_start }
 
 test "a service is as stale as its stalest system" {

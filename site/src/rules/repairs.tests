@@ -1,4 +1,4 @@
-import ./samples
+import ../testing/samples
 
 // Returns what "Alone" says of a system, and the minutes that are won back by copying it each
 // minute.

@@ -1,5 +1,5 @@
 import ./period { Span }
-import ./samples
+import ../testing/samples
 
 fn ranked(found: Report) -> List<(System, Int)> { found.ranking.map(it => (it.system, it.minutes)) }
 

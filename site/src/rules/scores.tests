@@ -1,5 +1,5 @@
 import ./period { Span }
-import ./samples
+import ../testing/samples
 
 test "a minute counts once, however many systems are late in it" {
   whole = score(samples.track(:intensive_care), Period {})

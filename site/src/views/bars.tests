@@ -1,7 +1,7 @@
 import test_tabs { css, open_tab }
-import ../bar_checks
-import ../gestures { text }
-import ../oracle { friday, saturday }
+import ../testing/bar_checks
+import ../testing/gestures { text }
+import ../testing/oracle { friday, saturday }
 
 with test_tabs
 

@@ -1,5 +1,5 @@
 import test_tabs { BrowserTab, css, open_tab, wait }
-import ../gestures { drag, lane_chart, point, text, week_chart }
+import ../testing/gestures { drag, lane_chart, point, text, week_chart }
 
 with test_tabs
 

@@ -1,6 +1,6 @@
 import test_tabs { css, open_tab, wait }
-import ../gestures { text }
-import ../oracle { friday, saturday }
+import ../testing/gestures { text }
+import ../testing/oracle { friday, saturday }
 
 with test_tabs
 

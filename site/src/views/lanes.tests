@@ -1,8 +1,8 @@
 import test_tabs { css, open_tab }
-import ../chart_checks { minutes_filled }
-import ../gestures { lane_chart, start_drag, text }
-import ../oracle { friday, saturday }
-import ../plan_checks { standing_out }
+import ../testing/chart_checks { minutes_filled }
+import ../testing/gestures { lane_chart, start_drag, text }
+import ../testing/oracle { friday, saturday }
+import ../testing/plan_checks { standing_out }
 import ../rules/network { Service }
 
 with test_tabs

@@ -1,6 +1,6 @@
 import test_tabs { BrowserTab, css, open_tab }
-import ../log_checks { cells, download_log, read_file }
-import ../oracle { Selection, friday, saturday }
+import ../testing/log_checks { cells, download_log, read_file }
+import ../testing/oracle { Selection, friday, saturday }
 
 with test_tabs
 

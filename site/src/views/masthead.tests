@@ -1,7 +1,7 @@
 import random { Rng }
 import test_tabs { BrowserTab, css, open_tab, wait }
-import ../gestures { text }
-import ../oracle
+import ../testing/gestures { text }
+import ../testing/oracle
 import ../rules/network { Link, Service }
 
 with test_tabs

@@ -1,6 +1,6 @@
 import test_tabs { css, open_tab }
-import ../gestures { drag, start_drag, text, week_chart }
-import ../oracle
+import ../testing/gestures { drag, start_drag, text, week_chart }
+import ../testing/oracle
 import ../rules/clock
 
 with test_tabs

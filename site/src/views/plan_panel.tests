@@ -1,5 +1,5 @@
 import test_tabs { BrowserTab, css, open_tab, role }
-import ../gestures { add_repair, enter_repair, text }
+import ../testing/gestures { add_repair, enter_repair, text }
 
 with test_tabs
 

@@ -1,6 +1,6 @@
 import test_tabs { BrowserTab, css, open_tab, role, wait }
-import ../gestures { text }
-import ../oracle { friday, saturday }
+import ../testing/gestures { text }
+import ../testing/oracle { friday, saturday }
 import ../rules/network { Link }
 
 with test_tabs

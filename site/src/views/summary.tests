@@ -1,6 +1,6 @@
 import test_tabs { css, open_tab }
-import ../gestures { text }
-import ../oracle { friday, saturday }
+import ../testing/gestures { text }
+import ../testing/oracle { friday, saturday }
 import ../rules/network { Service }
 
 with test_tabs

@@ -1,7 +1,7 @@
 import test_tabs { css, open_tab }
-import ../gestures { text }
+import ../testing/gestures { text }
 import ../invented/replication
-import ../oracle { friday, saturday }
+import ../testing/oracle { friday, saturday }
 import ../rules/network { Link }
 
 with test_tabs

@@ -1,7 +1,7 @@
 import test_tabs { BrowserTab, becomes_true, css, open_tab, wait }
-import ../gestures { add_repair, text }
-import ../oracle { Selection }
-import ../plan_oracle
+import ../testing/gestures { add_repair, text }
+import ../testing/oracle { Selection }
+import ../testing/plan_oracle
 import ../plans/plan { Repair }
 
 with test_tabs

@@ -4,8 +4,8 @@ import ./gestures { text }
 import ./oracle { Exposed, Selection }
 import ./plan_oracle
 import ./ranking_file_checks { expect_ranking_file }
-import ./rules/clock
-import ./rules/network { Link, Service, System }
+import ../rules/clock
+import ../rules/network { Link, Service, System }
 
 // `any_order` is for a page whose tables a person may have sorted.
 pub fn expect_figures(tab: BrowserTab, chosen: Selection, any_order: Bool = false) {

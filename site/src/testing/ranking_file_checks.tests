@@ -1,8 +1,8 @@
 // Reads the ranking's file back, and compares it with the oracle's minutes.
 import test_tabs { BrowserTab }
 import ./oracle { Exposed, Selection }
-import ./rules/clock
-import ./rules/network { System }
+import ../rules/clock
+import ../rules/network { System }
 
 // `ranked` has the systems that the ranking should show, in its opening order.
 pub fn expect_ranking_file(

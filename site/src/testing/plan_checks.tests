@@ -1,11 +1,11 @@
 // Reads a plan's figures back from the page, and compares them with the oracle's.
 import test_tabs { BrowserTab, css }
 import ./chart_checks { heights, path }
-import ./invented/replication
+import ../invented/replication
 import ./oracle { Exposed, Selection }
 import ./plan_oracle
-import ./rules/clock
-import ./rules/network { Service }
+import ../rules/clock
+import ../rules/network { Service }
 
 pub fn expect_plan(tab: BrowserTab, chosen: Selection) {
   if chosen.plan.is_empty() {

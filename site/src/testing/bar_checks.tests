@@ -1,7 +1,7 @@
 // Measures the bars of the links and the hours in pixels, so its tests run in Chromium.
 import test_tabs { BrowserTab, css }
 import ./oracle { Exposed, Selection }
-import ./rules/network { Link, System }
+import ../rules/network { Link, System }
 
 // A bar's length is rounded to a percent, and a small part is drawn larger so that it can be seen.
 const smallest_pixels = 2.0

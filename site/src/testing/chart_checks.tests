@@ -1,10 +1,10 @@
 // Reads the page's charts back into minutes, and compares them with the oracle's for any selection.
 import test_tabs { BrowserTab, css }
 import ./gestures { lane_chart, text }
-import ./invented/replication
+import ../invented/replication
 import ./oracle { Exposed, Selection }
-import ./rules/clock
-import ./rules/network { Link, Service, System }
+import ../rules/clock
+import ../rules/network { Link, Service, System }
 
 pub fn expect_charts(tab: BrowserTab, chosen: Selection) {
   moment = number(tab.value("Moment of failure"))

@@ -1,11 +1,11 @@
 // Slow, plain answers about a plan. They come from the owner's words, and share no code with the
 // page's.
-import ./invented/incidents { Incident, Story }
-import ./invented/replication
+import ../invented/incidents { Incident, Story }
+import ../invented/replication
 import ./oracle { Exposed, Selection }
-import ./plans/plan { Repair }
-import ./rules/network { Link }
-import ./rules/transfers { Outcome, Transfer }
+import ../plans/plan { Repair }
+import ../rules/network { Link }
+import ../rules/transfers { Outcome, Transfer }
 
 // Returns each service's loss in each minute of the span, had these repairs been in place.
 pub fn losses(chosen: Selection, repairs: [Repair]) -> List<Exposed> {

@@ -1,9 +1,9 @@
 // Slow, plain answers for the page tests. They come straight from the log, and share no code with
 // the rules.
-import ./invented/replication
-import ./plans/plan { Repair }
-import ./rules/network { Service, System }
-import ./rules/transfers { Transfer }
+import ../invented/replication
+import ../plans/plan { Repair }
+import ../rules/network { Service, System }
+import ../rules/transfers { Transfer }
 
 pub const friday = 4 * 1440
 pub const saturday = 5 * 1440

@@ -9,9 +9,9 @@
 //   Intensive care (20)   31 to 49, monitors (19)   50 to 69, records (20)
 //   Emergency (30)        51 to 69, records (19)
 //   Surgery (45)          66 to 69, records (4)     106 to 109, blood (4)
-import ./exposure { Track, measure, measure_all }
-import ./network { Service, System }
-import ./transfers { Transfer }
+import ../rules/exposure { Track, measure, measure_all }
+import ../rules/network { Service, System }
+import ../rules/transfers { Transfer }
 
 pub const minutes = 120
 

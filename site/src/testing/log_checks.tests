@@ -1,10 +1,10 @@
 // Reads the transfer log back from the page and from its file.
 import test_tabs { BrowserTab, css }
-import ./invented/replication
+import ../invented/replication
 import ./oracle { Selection }
-import ./rules/clock
-import ./rules/network { System }
-import ./rules/transfers { Outcome, Transfer }
+import ../rules/clock
+import ../rules/network { System }
+import ../rules/transfers { Outcome, Transfer }
 
 // This begins and ends with the table of missed targets showing.
 pub fn expect_log(tab: BrowserTab, chosen: Selection) {
