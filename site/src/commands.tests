@@ -1,6 +1,7 @@
 import random
 import test_tabs { BrowserTab, css, open_tab, wait }
-import ./testing/gestures { drag, lane_chart, point, start_drag, text, week_chart }
+import ./testing/gestures { drag, lane_chart, point, start_drag, week_chart }
+import ./testing/reading { text }
 import ./rules/clock
 
 with test_tabs

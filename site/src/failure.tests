@@ -1,6 +1,8 @@
 import random
 import test_tabs { BrowserTab, css, open_tab, wait }
-import ./testing/gestures { drag, lane_chart, point, start_drag, text }
+import ./testing/chart_checks { expect_readout }
+import ./testing/gestures { drag, lane_chart, point, start_drag }
+import ./testing/reading { text, view_box }
 import ./testing/oracle { friday }
 import ./rules/clock
 import ./rules/network { Service }
@@ -14,12 +16,7 @@ test "each lane says what a failure would have lost" {
   for at in [friday, friday + 785, friday + 1439] {
     tab.type("Moment of failure", "{at}")
     expect moment(tab) == clock.day_and_time(at)
-    for it in oracle.losses(4, at, at + 1) {
-      readout = "#lane-{it.service.name} .readout"
-      expect text(tab, "{readout} strong") == "{clock.duration(it.loss)} lost"
-      expect text(tab, "{readout} small") == "{it.system.label}, {clock.time_of_day(at - it.loss)}"
-      expect tab.count(css("{readout} .danger")) == Int(it.loss > it.service.target)
-    }
+    for it in oracle.losses(4, at, at + 1) { expect_readout(tab, it) }
   }
 }
 
@@ -73,11 +70,10 @@ test "a replay stops when the span changes" {
 test "the cursor's dot is as high as the loss" {
   tab = open_tab("/?at={friday + 900}")
   loss = oracle.losses(4, friday + 900, friday + 901)[0].loss
-  box = tab.attribute(lane_chart("intensive_care"), "viewBox") else ""
-  top = box.words().list()[3].to_float() else panic("a viewBox has numbers")
+  height = view_box(tab, lane_chart("intensive_care")).height
 
   // The browser keeps six digits of a length.
-  percent = (F64(loss) * 1_000_000.0 / top).round() / 10_000.0
+  percent = (F64(loss) * 1_000_000.0 / height).round() / 10_000.0
   expect tab.attribute(css("#lane-intensive_care .cursor span"), "style") == "bottom: {percent}%;"
 }
 

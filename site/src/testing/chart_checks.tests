@@ -1,6 +1,7 @@
 // Reads the page's charts back into minutes, and compares them with the oracle's for any selection.
 import test_tabs { BrowserTab, css }
-import ./gestures { lane_chart, text }
+import ./gestures { lane_chart }
+import ./reading { text, view_box }
 import ../invented/replication
 import ./oracle { Exposed, Selection }
 import ../rules/clock
@@ -22,7 +23,7 @@ pub fn expect_charts(tab: BrowserTab, chosen: Selection) {
   expect_week_chart(tab, chosen.services())
 }
 
-fn expect_plot(tab: BrowserTab, name: Str, losses: [Exposed]) {
+pub fn expect_plot(tab: BrowserTab, name: Str, losses: [Exposed]) {
   (from, to, target) = (losses[0].minute, losses[0].minute + losses.size, losses[0].service.target)
   expect heights(path(tab, "#lane-{name} .outline"))[from..to] == losses.map(it => it.loss)
   for link in Link.all {
@@ -32,12 +33,12 @@ fn expect_plot(tab: BrowserTab, name: Str, losses: [Exposed]) {
   }
 
   box = view_box(tab, lane_chart(name))
-  expect (box[0], box[1], box[2]) == (F64(from), -box[3], F64(losses.size))
-  expect losses.all(it => F64(max(it.loss, target)) < box[3])
+  expect (box.left, box.top, box.width) == (F64(from), -box.height, F64(losses.size))
+  expect losses.all(it => F64(max(it.loss, target)) < box.height)
   expect tab.attribute(css("#lane-{name} .target"), "y1") == "{-target}"
 }
 
-fn expect_readout(tab: BrowserTab, now: Exposed) {
+pub fn expect_readout(tab: BrowserTab, now: Exposed) {
   readout = "#lane-{now.service.name} .readout"
   expect text(tab, "{readout} > *")
     == "{clock.duration(now.loss)} lost | {now.system.label}, {clock.time_of_day(now.minute - now.loss)}"
@@ -73,13 +74,13 @@ fn expect_copies(tab: BrowserTab, week: Int, system: System, moment: Int) {
 fn expect_week_chart(tab: BrowserTab, services: [Service]) {
   expect tab.count(css("#week-chart g")) == 2 * services.size
   box = view_box(tab, gestures.week_chart())
-  expect (box[0], box[1], box[2]) == (0.0, -box[3], F64(clock.week))
+  expect (box.left, box.top, box.width) == (0.0, -box.height, F64(clock.week))
   for position, service in services {
     groups = [position + 1, services.size + position + 1].map(it => "#week-chart g:nth-child({it})")
     expect sawtooth(tab, groups[0], groups[1])
       == sawtooth(tab, "#lane-{service.name}", "#lane-{service.name}")
     expect heights(path(tab, "{groups[0]} .outline"))
-      .all(loss => F64(max(loss, service.target)) < box[3] * F64(service.target))
+      .all(loss => F64(max(loss, service.target)) < box.height * F64(service.target))
     for group in groups {
       expect tab.attribute(css(group), "transform") == "scale(1 {1.0 / F64(service.target)})"
     }
@@ -111,10 +112,6 @@ pub fn services_shown(tab: BrowserTab) -> List<Text> {
   shown
 }
 
-fn view_box(tab: BrowserTab, chart: Str) -> List<F64> {
-  (tab.attribute(chart, "viewBox") else "").words().list().filter_map(it => it.to_float())
-}
-
 pub fn path(tab: BrowserTab, selector: Str) -> Text {
   if tab.count(css(selector)) == 0 { return "" }
   tab.attribute(css(selector), "d") else panic("a path has a shape")
@@ -136,7 +133,7 @@ pub fn heights(outline: Str) -> List<Int> {
 }
 
 // Each shape in the path looks like "M10 0V-21L15 -25V0Z", which covers minutes 10 to 14.
-pub fn minutes_filled(shapes: Str) -> List<Int> {
+fn minutes_filled(shapes: Str) -> List<Int> {
   var minutes = List<Int>()
   for shape in shapes.split('M') {
     (left, some(right)) = shape.cut('L') else continue

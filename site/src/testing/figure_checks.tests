@@ -1,6 +1,6 @@
 // Reads the page's figures and tables back, and compares them with the oracle's for any selection.
 import test_tabs { BrowserTab, css }
-import ./gestures { text }
+import ./reading { table_rows, text }
 import ./oracle { Exposed, Selection }
 import ./plan_oracle
 import ./ranking_file_checks { expect_ranking_file }
@@ -30,7 +30,7 @@ pub fn expect_figures(tab: BrowserTab, chosen: Selection, any_order: Bool = fals
   }
 }
 
-fn expect_lane(tab: BrowserTab, service: Service, losses: [Int]) {
+pub fn expect_lane(tab: BrowserTab, service: Service, losses: [Int]) {
   missed = losses.count(loss => loss > service.target)
   verdict = if losses.is_empty() {
     "not counted"
@@ -46,7 +46,7 @@ fn expect_lane(tab: BrowserTab, service: Service, losses: [Int]) {
     == "Target {clock.duration(service.target)}{peak}"
 }
 
-fn expect_summary(tab: BrowserTab, services: [Service], counted: [Exposed], misses: [Exposed]) {
+pub fn expect_summary(tab: BrowserTab, services: [Service], counted: [Exposed], misses: [Exposed]) {
   missing = services
     .filter(service => misses.any(it => it.service == service))
     .sorted_by(service => -misses.count(it => it.service == service))
@@ -141,7 +141,7 @@ fn rows_on_every_page(tab: BrowserTab) -> List<Text> {
   var rows = List<Text>(), page = 1
   while tab.count(css("#details nav button", text: "{page}")) == 1 {
     tab.click(css("#details nav button", text: "{page}"))
-    rows += tab.texts(css("#details tbody tr"))
+    rows += table_rows(tab)
     page += 1
   }
 

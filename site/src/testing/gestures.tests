@@ -1,14 +1,15 @@
 // Steps for the page tests. A chart's viewBox is in minutes, so they point at minutes.
 import test_tabs { BrowserTab, css }
+import ./reading { view_box }
+
+pub const friday_address = "/?week=4&from=5760&to=7200"
 
 pub fn week_chart() -> Text { css("#week-chart svg") }
 
 pub fn lane_chart(name: Str) -> Text { css("#lane-{name} .plot > svg") }
 
 pub fn point(tab: BrowserTab, chart: Str, minute: Int) {
-  box = tab.attribute(chart, "viewBox") else panic("a chart has a viewBox")
-  top = box.words().list()[1].to_float() else panic("a viewBox has numbers")
-  tab.point_at(chart, F64(minute), top / 2.0)
+  tab.point_at(chart, F64(minute), view_box(tab, chart).top / 2.0)
 }
 
 // This leaves the pointer down.
@@ -22,8 +23,6 @@ pub fn drag(tab: BrowserTab, chart: Str, from: Int, to: Int) {
   start_drag(tab, chart, from, to)
   tab.pointer_up()
 }
-
-pub fn text(tab: BrowserTab, selector: Str) -> Text { tab.texts(css(selector)).join(" | ") }
 
 // Fills in the form for a repair, which has to be open, and sends it.
 pub fn enter_repair(tab: BrowserTab, system: Str, link: Str, interval: Str) {

@@ -1,6 +1,6 @@
 import test_tabs { css, open_tab }
 import ../testing/bar_checks
-import ../testing/gestures { text }
+import ../testing/reading { text }
 import ../testing/oracle { friday, saturday }
 
 with test_tabs

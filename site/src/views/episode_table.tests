@@ -1,5 +1,5 @@
 import test_tabs { css, open_tab, wait }
-import ../testing/gestures { text }
+import ../testing/reading { text }
 import ../testing/oracle { friday, saturday }
 
 with test_tabs

@@ -1,6 +1,8 @@
 import test_tabs { css, open_tab }
-import ../testing/chart_checks { minutes_filled }
-import ../testing/gestures { lane_chart, start_drag, text }
+import ../testing/chart_checks { expect_plot }
+import ../testing/figure_checks { expect_lane }
+import ../testing/gestures { lane_chart, start_drag }
+import ../testing/reading { text }
 import ../testing/oracle { friday, saturday }
 import ../testing/plan_checks { standing_out }
 import ../rules/network { Service }
@@ -11,30 +13,15 @@ test "each lane gives its service's minutes over target, and its peak" {
   tab = open_tab("/")
   losses = oracle.losses(4, friday, saturday)
   for service in Service.all {
-    own = losses.filter(it => it.service == service).map(it => it.loss)
-    missed = own.count(loss => loss > service.target)
-    expect tab.texts(css("#lane-{service.name} .missed"))
-      == [if missed == 0 { "met" } else { "{missed} min" }]
-    expect tab.texts(css("#lane-{service.name} .name small"))
-      == ["Target {clock.duration(service.target)} · peak {clock.duration(own.max() else 0)}"]
+    expect_lane(tab, service, losses.filter(it => it.service == service).map(it => it.loss))
   }
 }
 
 test "a lane colors exactly the missed minutes, and has room for its peak" {
   tab = open_tab("/")
-  misses = oracle.misses(4, friday, saturday).filter(it => it.service == :laboratory)
-  for link in [Link.microwave, Link.trunk, Link.vpn] {
-    path = tab.attribute(css("#lane-laboratory .excess.via-{link.name}"), "d") else ""
-    expect minutes_filled(path).filter(minute => friday <= minute < saturday)
-      == misses.filter(it => it.system.link == link).map(it => it.minute)
-  }
-
-  box = (tab.attribute(css("#lane-laboratory .plot svg"), "viewBox") else "").words()
-    .list()
-    .filter_map(word => word.to_float())
-  expect (box[0], box[2]) == (F64(friday), 1440.0)
-  expect -box[1] == box[3]
-    and box[3] > F64(misses.map(it => it.loss).max() else panic("it missed its target"))
+  losses = oracle.losses(4, friday, saturday).filter(it => it.service == :laboratory)
+  expect losses.any(it => it.loss > 60)
+  expect_plot(tab, "laboratory", losses)
   expect tab.attribute(css("#lane-laboratory .target"), "y1") == "-60"
 }
 

@@ -1,6 +1,7 @@
 import test_tabs { BrowserTab, css, open_tab }
 import ../testing/log_checks { cells, download_log, read_file }
 import ../testing/oracle { Selection, friday, saturday }
+import ../testing/reading { table_rows }
 
 with test_tabs
 
@@ -55,7 +56,7 @@ fn column(tab: BrowserTab, number: Int) -> List<Text> {
 
 test "the log has the copy that a service would recover to, though it arrived before the span" {
   tab = open_log("/?week=4&from=2400&to=2460&service=imaging&hide=index.reports")
-  expect tab.texts(css("#details tbody tr")) == [
+  expect table_rows(tab) == [
     "Image archive Imaging trunk arrived Tue 13:03 Tue 13:26 23 min",
     "Image archive Imaging trunk failed Tue 16:03 Tue 16:37 34 min",
   ]
@@ -70,7 +71,7 @@ test "a whole week's log begins with last Sunday's copies, and its file gives th
     == 2572
   expect tab.texts(css("#summary .value"))[0] == "2,572"
   expect tab.is_visible("1–10 of 6,582") and file.lines().size == 6583
-  expect tab.texts(css("#details tbody tr"))[0]
+  expect table_rows(tab)[0]
     == "Insurance claims Internet VPN arrived last Sun 22:05 last Sun 22:41 36 min"
   expect file.lines()[1]
     == "Insurance claims,Internet VPN,last Sun 22:05,last Sun 22:41,arrived,-115,-79"

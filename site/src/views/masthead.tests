@@ -1,6 +1,6 @@
 import random { Rng }
 import test_tabs { BrowserTab, css, open_tab, wait }
-import ../testing/gestures { text }
+import ../testing/reading { text }
 import ../testing/oracle
 import ../rules/network { Link, Service }
 

@@ -1,5 +1,6 @@
 import test_tabs { css, open_tab }
-import ../testing/gestures { drag, start_drag, text, week_chart }
+import ../testing/gestures { drag, start_drag, week_chart }
+import ../testing/reading { text }
 import ../testing/oracle
 import ../rules/clock
 

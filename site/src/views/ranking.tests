@@ -1,5 +1,5 @@
 import test_tabs { BrowserTab, css, open_tab, role, wait }
-import ../testing/gestures { text }
+import ../testing/reading { text }
 import ../testing/oracle { friday, saturday }
 import ../rules/network { Link }
 

@@ -1,5 +1,6 @@
 import test_tabs { css, open_tab }
-import ../testing/gestures { text }
+import ../testing/reading { text }
+import ../testing/figure_checks { expect_summary }
 import ../testing/oracle { friday, saturday }
 import ../rules/network { Service }
 
@@ -7,16 +8,21 @@ with test_tabs
 
 test "the summary agrees with the log" {
   tab = open_tab("/")
-  misses = oracle.misses(4, friday, saturday)
-  worst = misses.sorted_by(it => -it.loss * 720 / it.service.target)[0]
-  expect tab.texts(css("#summary .value"))
-    == [misses.size.with_commas(), "6 of 7", clock.duration(worst.loss), "Bedside monitors"]
-  expect tab.texts(css("#summary dd.hint")) == [
+  expect_summary(
+    tab,
+    Service.all,
+    oracle.losses(4, friday, saturday),
+    oracle.misses(4, friday, saturday),
+  )
+  for words in [
     "of 10,080 service minutes",
+    "6 of 7",
     "Most minutes: Intensive care",
-    "{worst.service.label}, {clock.day_and_time(worst.minute)}",
-    "{misses.count(it => it.system == :monitors)} min, via Microwave",
-  ]
+    "Bedside monitors",
+    "244 min, via Microwave",
+  ] {
+    expect tab.texts(css("#summary dd")).has(words)
+  }
 }
 
 test "hiding the worst system changes nothing in the summary" {

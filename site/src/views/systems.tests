@@ -1,5 +1,5 @@
 import test_tabs { css, open_tab }
-import ../testing/gestures { text }
+import ../testing/reading { text }
 import ../invented/replication
 import ../testing/oracle { friday, saturday }
 import ../rules/network { Link }

@@ -1,5 +1,6 @@
 import test_tabs { BrowserTab, becomes_true, css, open_tab, wait }
-import ../testing/gestures { add_repair, text }
+import ../testing/gestures { add_repair }
+import ../testing/reading { summary_totals, table_rows, text }
 import ../testing/oracle { Selection }
 import ../testing/plan_oracle
 import ../plans/plan { Repair }
@@ -7,8 +8,6 @@ import ../plans/plan { Repair }
 with test_tabs
 
 fn totals(tab: BrowserTab) -> List<Text> { tab.texts(css("#week-totals dd")) }
-
-fn rows(tab: BrowserTab) -> List<Text> { tab.texts(css("#details tbody tr")) }
 
 fn is_blank(tab: BrowserTab) -> Bool {
   tab.texts(css("#week-totals dd, #details td:not(:first-child)")).all(cell => cell == "…")
@@ -28,7 +27,8 @@ fn open_weeks(address: Str) -> BrowserTab {
 test "all the weeks are totaled for the chosen hours and service, and one opens whole" {
   set_time_limit(120s)
   tab = open_weeks("/?week=4&from=5760&to=7200&plan=monitors-fiber-12.cabinets-vpn-15")
-  expect (rows(tab)[0], rows(tab)[3]) == ("Week 1 2,047 1,778 269", "Week 4 2,572 2,118 454")
+  expect (table_rows(tab)[0], table_rows(tab)[3])
+    == ("Week 1 2,047 1,778 269", "Week 4 2,572 2,118 454")
   expect totals(tab) == ["129,450", "110,541", "18,909"]
   expect tab.texts(css("#details td:first-child")) == List.filled_by(52, it => "Week {it + 1}")
 
@@ -39,15 +39,14 @@ test "all the weeks are totaled for the chosen hours and service, and one opens 
   tab.click("Week 52")
   expect tab.address()
     == "/?week=52&from=0&to=10080&hours=1.2&service=pharmacy&plan=monitors-fiber-12.cabinets-vpn-15"
-  expect tab.texts(css("#summary > :first-child .value, #summary .planned .value"))
-    == ["173", "21", "152"]
-  expect rows(tab)[51] == "Week 52 173 21 152"
+  expect summary_totals(tab) == ["173", "21", "152"]
+  expect table_rows(tab)[51] == "Week 52 173 21 152"
 }
 
 test "without a plan, the weeks give just what happened" {
   set_time_limit(120s)
   tab = open_weeks("/")
-  expect totals(tab) == ["129,450"] and rows(tab)[3] == "Week 4 2,572"
+  expect totals(tab) == ["129,450"] and table_rows(tab)[3] == "Week 4 2,572"
   expect tab.count(css(".planned")) == 0
 }
 
@@ -59,7 +58,7 @@ test "the weeks agree with the log, whatever the span is and whatever is out of 
     chosen = Selection { week, from: 0, to: 10_080, hours: [9, 10, 15], service: :imaging }
     (happened, planned) =
       (plan_oracle.misses(chosen, []).size, plan_oracle.misses(chosen, plan).size)
-    expect rows(tab)[week - 1] == "Week {week} {happened} {planned} {happened - planned}"
+    expect table_rows(tab)[week - 1] == "Week {week} {happened} {planned} {happened - planned}"
   }
 }
 
