@@ -1,6 +1,6 @@
 import test_tabs { BrowserTab, css, open_tab, wait }
-import ../testing/gestures { drag, lane_chart, point, week_chart }
 import ../testing/reading { table_rows, text }
+import ../testing/steps { Step, take_step }
 
 with test_tabs
 
@@ -33,51 +33,28 @@ test "unticking a link turns the transfer log back to its first page, in the sam
   expect table_rows(tab) == table_rows(fresh)
 }
 
-// Each way to use the rest of the page. The ones that change the selection come first.
-type Step =
-  | week
-  | brush
-  | slider
-  | zoom
-  | hour
-  | all_hours
-  | service
-  | link
-  | hide
-  | show
-  | clear
-  | point
-  | click_lane
-  | scrub
-  | nudge
-  | replay
-  | unpin
+const new_selections: List<Step> = [
+  :choose_week(5),
+  :brush(9000, 9600),
+  :slide_start(90),
+  :click("Zoom out"),
+  :toggle_hour(17),
+  :click("Count all hours"),
+  :toggle_service(:imaging),
+  :toggle_link(:microwave),
+  :hide(:index),
+  :show(:blood),
+  :click("Clear filters"),
+]
 
-fn Step.selects(self) -> Bool { Int(self) <= Int(Step.clear) }
-
-fn take_step(tab: BrowserTab, step: Step) {
-  match step {
-    :week => tab.type("Invented week", "Invented week 5")
-    :brush => drag(tab, week_chart(), 9000, 9600)
-    :slider => tab.type("Start, in minutes from Monday", "90")
-    :zoom => tab.click("Zoom out")
-    :hour => tab.click(css("#hour-17"))
-    :all_hours => tab.click("Count all hours")
-    :service => tab.click(css("#lane-imaging button"))
-    :link => tab.click("Microwave")
-    :hide => tab.click("Hide Patient index")
-    :show => tab.click("Remove: Blood bank")
-    :clear => tab.click("Clear filters")
-    :point => point(tab, lane_chart("surgery"), 3000)
-    :click_lane => drag(tab, lane_chart("surgery"), 3000, 3000)
-    :scrub => tab.type("Moment of failure", "3000")
-    :nudge => tab.press_in("Copy link", ".")
-    :replay => tab.click("Replay")
-    :unpin => tab.click("Unpin")
-  }
-
-  wait(200ms)
-}
+const new_moments: List<Step> = [
+  :point_at_lane(3000),
+  :click_lane(3000),
+  :scrub(3000),
+  :press("."),
+  :click("Replay"),
+  :click("Unpin"),
+]
 
 fn settings(tab: BrowserTab) -> List<Text> {
   tab.texts(css("#details [aria-selected=true], #details [aria-sort=ascending]"))
@@ -91,7 +68,7 @@ fn figures(tab: BrowserTab) -> List<Text> {
 test "either table goes back to page 1 just when the selection changes, and keeps its settings" {
   set_time_limit(120s)
   (table, column) = each(("Missed targets", "Peak loss"), ("Transfer log", "On the way"))
-  step = each(Step.all)
+  step = each(new_selections + new_moments)
   hours = List.filled_by(23, hour => "{hour}").join(".")
   tab = open_tab("/?week=4&from=0&to=9000&hours={hours}&hide=blood&at=90")
   (address, before) = (tab.address(), figures(tab))
@@ -103,9 +80,10 @@ test "either table goes back to page 1 just when the selection changes, and keep
 
   moment = text(tab, "#moment")
   take_step(tab, step)
-  expect text(tab, "#details [aria-current]") == if step.selects() { "1" } else { "2" }
+  wait(200ms)
+  expect text(tab, "#details [aria-current]") == if new_selections.has(step) { "1" } else { "2" }
   expect settings(tab) == [table, column, "25"]
-  if not step.selects() {
+  if new_moments.has(step) {
     expect text(tab, "#moment") != moment and figures(tab) == before
   }
 }

@@ -1,6 +1,7 @@
 import random { Rng }
 import test_tabs { BrowserTab, css, open_tab, wait }
 import ../testing/reading { text }
+import ../testing/steps { Step, take_step }
 import ../testing/oracle
 import ../rules/network { Link, Service }
 
@@ -70,19 +71,17 @@ test "Back doesn't leave the address on another view" {
   expect text(open_tab(tab.address()), "#span") == text(tab, "#span")
 }
 
-type Step = week | span | hour | service | link | moment | replay | linger
-
-fn take_step(tab: BrowserTab, step: Step, edit rng: Rng) {
-  match step {
-    :week => tab.type("Invented week", "Invented week {1 + rng.below(52)}")
-    :span => tab.press_in("Copy link", ["[", "]", "i", "o", "w"][rng.below(5)])
-    :hour => tab.click(css("#hour-{rng.below(24)}"))
-    :service => tab.click(css("#lane-{Service.all[rng.below(Service.all.size)].name} button"))
-    :link => tab.click(Link.all[rng.below(Link.all.size)].label)
-    :moment => tab.press_in("Copy link", [",", "."][rng.below(2)])
-    :replay => tab.press_in("Copy link", "p")
-    :linger => wait(Duration.from_ms(rng.below(600)))
-  }
+fn draw_one_of_each_kind(edit rng: Rng) -> List<Step> {
+  [
+    :choose_week(1 + rng.below(52)),
+    :press(["[", "]", "i", "o", "w"][rng.below(5)]),
+    :toggle_hour(rng.below(24)),
+    :toggle_service(Service.all[rng.below(Service.all.size)]),
+    :toggle_link(Link.all[rng.below(Link.all.size)]),
+    :press([",", "."][rng.below(2)]),
+    :press("p"),
+    :linger(Duration.from_ms(rng.below(600))),
+  ]
 }
 
 fn view_shown(tab: BrowserTab) -> List<Text> {
@@ -93,11 +92,13 @@ fn view_shown(tab: BrowserTab) -> List<Text> {
 
 test "after any step, the address opens the view that's showing" {
   set_time_limit(120s)
-  var rng = random.new(each(1..=3)), steps = Step.all[..] + Step.all
+  var rng = random.new(each(1..=3))
+  var steps = draw_one_of_each_kind(edit rng)
+  steps += draw_one_of_each_kind(edit rng)
   rng.shuffle(edit steps)
   (tab, other) = (open_tab("/"), open_tab("/"))
   for step in steps {
-    take_step(tab, step, edit rng)
+    take_step(tab, step)
     shown = view_shown(tab)
     other.visit(tab.address())
     expect view_shown(other) == shown

@@ -1,6 +1,6 @@
 import test_tabs { BrowserTab, becomes_true, css, open_tab, wait }
-import ../testing/gestures { add_repair }
 import ../testing/reading { summary_totals, table_rows, text }
+import ../testing/steps { Step, take_step }
 import ../testing/oracle { Selection }
 import ../testing/plan_oracle
 import ../plans/plan { Repair }
@@ -62,22 +62,18 @@ test "the weeks agree with the log, whatever the span is and whatever is out of 
   }
 }
 
-type Change = hour | service | repair | removal
-
-fn make(tab: BrowserTab, change: Change) {
-  match change {
-    :hour => tab.click(css("#hour-2"))
-    :service => tab.click(css("#lane-pharmacy button"))
-    :repair => add_repair(tab, "Drug cabinets", "Internet VPN", "25")
-    :removal => tab.click("Remove all repairs")
-  }
-}
+const changes: List<Step> = [
+  :toggle_hour(2),
+  :toggle_service(:pharmacy),
+  :repair(:cabinets, :vpn, 25),
+  :click("Remove all repairs"),
+]
 
 test "no figure outlasts its plan or selection" {
   set_time_limit(120s)
   tab = open_weeks("/?plan=cabinets-vpn-15")
   before = totals(tab)
-  make(tab, each(Change.all))
+  take_step(tab, each(changes))
   expect is_blank(tab) and tab.is_visible("Working out all 52 weeks…")
   finish(tab)
   expect totals(tab) != before
