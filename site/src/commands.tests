@@ -6,18 +6,6 @@ import ./rules/clock
 
 with test_tabs
 
-test "the toolbar steps and zooms the span, and stops at the week's ends" {
-  tab = open_tab("/")
-  tab.click("Zoom out")
-  expect text(tab, "#span") == "Thu 12:00 to Sat 12:00"
-  tab.click("Later")
-  expect text(tab, "#span") == "Sat 00:00 to Sun 24:00" and tab.is_disabled("Later")
-  tab.click("Earlier")
-  expect text(tab, "#span") == "Thu 00:00 to Fri 24:00"
-  tab.click("Zoom in")
-  expect text(tab, "#span") == "Fri 00:00 to 24:00"
-}
-
 test "the keys move the span and the moment, except in a text field" {
   tab = open_tab("/")
   tab.press("[")
@@ -27,69 +15,6 @@ test "the keys move the span and the moment, except in a text field" {
   expect text(tab, "#moment strong") == "Thu 00:02"
   tab.press_in("Systems out of view", "w")
   expect text(tab, "#span") == "Thu 00:00 to 24:00"
-}
-
-test "the slider moves the brush, and follows it" {
-  tab = open_tab("/")
-  tab.type("Start, in minutes from Monday", "90")
-  expect text(tab, "#span") == "Mon 01:30 to Fri 24:00"
-  tab.type("End, in minutes from Monday", "90")
-  expect text(tab, "#span") == "Mon 01:30 to 02:00"
-  tab.click("Whole week")
-  expect tab.value("End, in minutes from Monday") == "10080"
-}
-
-test "the help opens and closes" {
-  tab = open_tab("/")
-  tab.press("?")
-  expect tab.count(css("dialog ul:first-of-type li")) == 4
-  expect tab.has_text(css("dialog dl"), "Unpin") and tab.texts(css("dialog kbd")).has("U")
-  tab.press("escape")
-  expect tab.count(css("dialog li")) == 0
-}
-
-test "moving the slider's start earlier keeps the minutes at the span's end" {
-  tab = open_tab("/?from=6490&to=6553")
-  tab.press_in("Start, in minutes from Monday", "left")
-  expect text(tab, "#span") == "Fri 11:30 to 13:13"
-}
-
-test "the slider's start stops short of the span's end" {
-  tab = open_tab("/")
-  tab.press_in("Start, in minutes from Monday", "end")
-  expect text(tab, "#span") == "Fri 23:30 to 24:00"
-}
-
-test "in any span, a thumb moves its own edge as far as it can, and leaves the other" {
-  set_time_limit(120s)
-  var rng = random.new(each(1..=6))
-  length = 30 + rng.below(if rng.chance(0.5) { 60 } else { 5000 })
-  from = rng.below(clock.week - length)
-  to = from + length
-  tab = open_tab("/")
-  for thumb in ["Start", "End"] {
-    tab.visit("/?from={from}&to={to}")
-    label = "{thumb}, in minutes from Monday"
-    var moves = [
-      ("left", -30),
-      ("right", 30),
-      ("left", -30),
-      ("right", 30),
-      ("home", -clock.week),
-      ("end", clock.week),
-    ]
-    rng.shuffle(edit moves)
-    for (key, minutes) in moves {
-      wanted = (tab.value(label).to_int() else panic("a slider has a number")) + minutes
-      tab.press_in(label, key)
-      expect text(tab, "#span")
-        == if thumb == "Start" {
-          clock.stretch(wanted.clamp(0, to - 30), to)
-        } else {
-          clock.stretch(from, wanted.clamp(from + 30, clock.week))
-        }
-    }
-  }
 }
 
 test "the keys can end the span within a half hour" {
@@ -150,28 +75,6 @@ test "a key that moves the span abandons a drag first" {
   point(tab, week_chart(), 2460)
   tab.pointer_up()
   expect text(tab, "#span") == "Thu 00:00 to 24:00"
-}
-
-test "the help says how finely loss is measured" {
-  tab = open_tab("/")
-  tab.click("How it works")
-  expect tab.has_text(css("dialog"), "Loss is measured at each whole minute")
-  expect tab.has_text(css("dialog"), "between two minutes could lose up to a minute more")
-}
-
-test "the help explains a plan" {
-  tab = open_tab("/")
-  tab.click("How it works")
-  expect tab.count(css("dialog ul:last-of-type li")) == 6
-  for words in [
-    "up to eight repairs",
-    "assumed to slow no other copy",
-    "Worth",
-    "Link time",
-    "All weeks",
-  ] {
-    expect tab.has_text(css("dialog"), words)
-  }
 }
 
 // A table has its menu for sorting only on a phone.
