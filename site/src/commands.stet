@@ -51,7 +51,7 @@ pub fn run(chosen: Action) {
     :start_here => dashboard.show_span(brush.with_start(span, failure.minute))
     :end_here => dashboard.show_span(brush.with_end(span, failure.minute + 1))
     :replay => failure.toggle_replay()
-    :unpin => failure.return_to_worst()
+    :unpin => failure.unpin()
     :help => @shows_help = true
   }
 }

@@ -43,7 +43,7 @@ test "the keys can select any span that a drag can" {
     tab.press(key)
   }
 
-  expect text(tab, "#span") == clock.stretch(from, from + length)
+  expect text(tab, "#span") == clock.range_label(from, from + length)
   expect text(tab, "#span, #summary") == dragged
 }
 

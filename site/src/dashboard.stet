@@ -15,7 +15,7 @@ pub var opened = in_address()
 pub var week_number = @opened.week
 pub var span = @opened.filter.period.span
 pub var hours = @opened.filter.period.hours
-pub var focus = @opened.filter.service
+pub var service = @opened.filter.service
 pub var hidden = @opened.filter.hidden
 
 pub live week = replication.invent_week(@week_number)
@@ -24,7 +24,7 @@ pub live shapes = @tracks.map(track => sawtooth.draw(track.readings, track.servi
 
 pub live filter = Filter {
   period: Period { span: @span, hours: @hours },
-  service: @focus,
+  service: @service,
   hidden: @hidden,
 }
 
@@ -43,8 +43,8 @@ pub fn show_week(number: WeekNumber) { @week_number = number }
 
 pub fn show_span(chosen: Span) { @span = chosen }
 
-pub fn toggle_focus(service: Service) {
-  @focus = if @focus == service { none } else { service }
+pub fn toggle_service(chosen: Service) {
+  @service = if @service == chosen { none } else { chosen }
 }
 
 pub fn count_hours(chosen: List<Hour>) { @hours = chosen }
@@ -63,6 +63,6 @@ pub fn set_in_view(systems: [System], is_in_view: Bool) {
 pub fn clear_filters() {
   @span = whole_week
   @hours = []
-  @focus = none
+  @service = none
   @hidden = []
 }

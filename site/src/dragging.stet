@@ -46,7 +46,7 @@ fn edge_under(chart: Chart, event: PointerEvent) -> Int {
 // What a press here would take hold of.
 pub fn grip_under(chart: Chart, event: PointerEvent) -> Grip {
   minute = edge_under(chart, event)
-  if chart == :lane { return :stretch(minute) }
+  if chart == :lane { return :resize(minute) }
   reach = (edge_pixels * F64(clock.week) / event.width).to_int_clamped(0, clock.day)
   brush.grip_at(dashboard.span, minute, reach)
 }

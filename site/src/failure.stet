@@ -31,15 +31,17 @@ pub fn pin(moment: Int) {
   @pinned = nearest_in_span(moment)
 }
 
-pub fn unpin() {
+// For when the view moves on. A chart that's being pointed at still sets the moment.
+pub fn clear_pin() {
   replay.stop()
   @pinned = none
 }
 
-// The pointer may still be resting where it pinned the minute, so its preview ends too.
-pub fn return_to_worst() {
+// What the Unpin button and its key do. The pointer may still be resting where it pinned the
+// minute, so its preview ends too.
+pub fn unpin() {
   if @pinned is none { return }
-  unpin()
+  clear_pin()
   end_hover()
 }
 

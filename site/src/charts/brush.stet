@@ -2,8 +2,8 @@
 import ../rules/clock
 import ../rules/period { Span, shortest_span, whole_week }
 
-// A drag draws a new span, stretches one from its other edge, or slides one along.
-pub type Grip = draw(anchor: Int) | stretch(anchor: Int) | slide(span: Span, grabbed: Int)
+// A drag draws a new span, resizes one by an edge, or slides one along.
+pub type Grip = draw(anchor: Int) | resize(anchor: Int) | slide(span: Span, grabbed: Int)
 
 // Returns the span of this length that begins as near to `from` as it can.
 pub fn fit(from: Int, length: Int) -> Span {
@@ -66,15 +66,15 @@ pub fn around(from: Int, to: Int) -> Span {
 pub fn grip_at(span: Span, minute: Int, reach: Int) -> Grip {
   // The edges of a narrow brush mostly reach outward, so that its middle can still be grabbed.
   inward = min(reach, span.length() / 4)
-  if span.from - reach <= minute <= span.from + inward { return :stretch(span.to) }
-  if span.to - inward <= minute <= span.to + reach { return :stretch(span.from) }
+  if span.from - reach <= minute <= span.from + inward { return :resize(span.to) }
+  if span.to - inward <= minute <= span.to + reach { return :resize(span.from) }
   if span.has(minute) and span != whole_week { :slide(span, minute) } else { :draw(minute) }
 }
 
 pub fn Grip.dragged_to(self, minute: Int) -> Span {
   match self {
     :slide(span, grabbed) => shifted(span, minute - grabbed)
-    :draw(anchor) | :stretch(anchor) => {
+    :draw(anchor) | :resize(anchor) => {
       length = max((minute.clamp(0, clock.week) - anchor).abs(), shortest_span)
       fit(if minute < anchor { anchor - length } else { anchor }, length)
     }

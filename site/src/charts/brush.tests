@@ -20,7 +20,7 @@ test "an edge can be dragged across the other" {
 }
 
 test "a drag past either end of the week stops there" {
-  expect Grip.stretch(100).dragged_to(-900) == Span { from: 0, to: 100 }
+  expect Grip.resize(100).dragged_to(-900) == Span { from: 0, to: 100 }
   expect Grip.slide(span, 1500).dragged_to(99_999) == Span { from: 9080, to: 10_080 }
 }
 

@@ -5,7 +5,7 @@ import ../testing/plan_oracle
 import ../rules/network { Link, System }
 import ./plan { Interval }
 
-// Returns when each copy in a stretch was taken and when it ended.
+// Returns when each copy between two minutes was taken, and when it ended.
 fn times(repair: Repair, incidents: [Incident], from: Int, to: Int) -> List<(Int, Int)> {
   sent_by(repair, incidents).filter(it => from <= it.taken < to).map(it => (it.taken, it.ended))
 }

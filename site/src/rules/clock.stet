@@ -25,8 +25,8 @@ pub fn time_of_day(minute: Int) -> Text {
 
 pub fn day_and_time(minute: Int) -> Text { "{day_name(minute)} {time_of_day(minute)}" }
 
-// A stretch that runs until midnight ends at 24:00, since it has none of the next day.
-pub fn stretch(from: Int, to: Int) -> Text {
+// A range that runs until midnight ends at 24:00, since it has none of the next day.
+pub fn range_label(from: Int, to: Int) -> Text {
   end = if to.floor_mod(day) == 0 { "24:00" } else { time_of_day(to) }
   end_day = if day_name(to - 1) == day_name(from) { "" } else { "{day_name(to - 1)} " }
   "{day_and_time(from)} to {end_day}{end}"
@@ -42,6 +42,6 @@ expect day_and_time(day + 14 * hour + 5) == "Tue 14:05"
 expect day_and_time(week - 1) == "Sun 23:59"
 expect day_and_time(-1) == "last Sun 23:59"
 expect day_and_time(week + 61) == "next Mon 01:01"
-expect stretch(60, day) == "Mon 01:00 to 24:00"
-expect stretch(60, day + 1) == "Mon 01:00 to Tue 00:01"
+expect range_label(60, day) == "Mon 01:00 to 24:00"
+expect range_label(60, day + 1) == "Mon 01:00 to Tue 00:01"
 expect [0, 59, 60, 135].map(duration) == ["0 min", "59 min", "1 h", "2 h 15 min"]

@@ -3,7 +3,7 @@ import ./clock { Hour }
 
 pub const shortest_span = 30
 
-// A stretch of the week, from `from` up to, but not including, `to`.
+// A part of the week, from `from` up to, but not including, `to`.
 pub data Span { from: Int, to: Int }
   where 0 <= from and from <= to - shortest_span and to <= clock.week
 
@@ -23,7 +23,7 @@ pub fn Span.reaches(self, hour: Hour) -> Bool {
   false
 }
 
-pub fn Span.label(self) -> Text { clock.stretch(@from, @to) }
+pub fn Span.label(self) -> Text { clock.range_label(@from, @to) }
 
 // The minutes of a span that fall in some hours of the day. With no hours, it's all of them.
 pub data Period { span: Span = whole_week, hours: List<Hour> = [] }
@@ -46,7 +46,7 @@ pub fn Period.is_empty(self) -> Bool {
   true
 }
 
-// Returns where each stretch of the span that isn't counted begins and ends.
+// Returns where each part of the span that isn't counted begins and ends.
 pub fn Period.gaps(self) -> List<(Int, Int)> {
   var gaps = List<(Int, Int)>()
   for hour in @span.from / clock.hour..@span.to.ceil_div(clock.hour) {

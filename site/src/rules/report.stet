@@ -21,7 +21,7 @@ pub data Report { scores: List<Score>, misses: List<Miss>, ranking: List<Blame>,
 
 pub fn Report.counts_nothing(self) -> Bool { @scores.all(it => it.counted == 0) }
 
-// The minutes that fixing only this system would win back, as repairs.stet proves.
+// The minutes that fixing only this system would win back, as alone.stet proves.
 pub fn Report.alone(self, system: System) -> Int {
   @misses.count(miss => miss.system == system and miss.is_alone)
 }

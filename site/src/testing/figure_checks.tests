@@ -132,7 +132,7 @@ fn expect_rows(shown: [Text], expected: [Text], any_order: Bool) {
 
 fn row_for(stretch: [Exposed]) -> Text {
   systems = oracle.ranking(stretch).map(it => it.0.label).join(", ")
-  when = clock.stretch(stretch[0].minute, stretch[stretch.size - 1].minute + 1)
+  when = clock.range_label(stretch[0].minute, stretch[stretch.size - 1].minute + 1)
   peak = stretch.map(it => it.loss).max() else panic("a stretch has a minute")
   "{stretch[0].service.label} {systems} {when} {stretch.size} min {clock.duration(peak)}"
 }

@@ -17,7 +17,7 @@ pub fn expect_ranking_file(
 
   hours = chosen.hours.sorted().map(hour => hour.zero_pad(2)).join(" ")
   services = chosen.services().map(it => "{it.label}").join(",")
-  var expected = "Week {chosen.week},{clock.stretch(chosen.from, chosen.to)},"
+  var expected = "Week {chosen.week},{clock.range_label(chosen.from, chosen.to)},"
   expected += if hours.is_empty() { "All hours\r\n" } else { "Hours {hours}\r\n" }
   expected += "System,{services},Minutes,Alone"
   expected += if chosen.plan.is_empty() { "\r\n" } else { ",With plan\r\n" }

@@ -4,14 +4,14 @@ import icons { Icon }
 import widgets/tabs
 import ../dashboard
 import ../rules/listing
-import ./episode_table { EpisodeTable }
+import ./stretch_table { StretchTable }
 import ./log_table { LogTable }
 import ./week_table { WeekTable }
 
-table Tab  | label: Str {
-  episodes | "Missed targets"
-  log      | "Transfer log"
-  weeks    | "All weeks"
+table Tab   | label: Str {
+  stretches | "Missed targets"
+  log       | "Transfer log"
+  weeks     | "All weeks"
 }
 
 fn download_log() {
@@ -20,7 +20,7 @@ fn download_log() {
 }
 
 pub view Details() {
-  var selected = Tab.episodes
+  var selected = Tab.stretches
 
   <section class="panel" id="details" aria-label="Details">
     <header>
@@ -41,7 +41,7 @@ pub view Details() {
     </header>
     <tabs.Panel id="tables">
       match @selected {
-        :episodes => <EpisodeTable/>
+        :stretches => <StretchTable/>
         :log => <LogTable/>
         :weeks => <WeekTable/>
       }

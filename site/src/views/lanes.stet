@@ -46,7 +46,7 @@ view Legend() {
 
 view ServiceLane(track: Track) {
   live service = track.service
-  live is_open = dashboard.focus == @service
+  live is_open = dashboard.service == @service
   live reading = track.readings[failure.minute]
   live score = dashboard.figures.scores[Int(@service)]
 
@@ -55,7 +55,11 @@ view ServiceLane(track: Track) {
     class.left-out={not dashboard.filter.includes(@service)}
     id="lane-{@service.name}"
   >
-    <button class="plain name" aria-expanded={@is_open} on.click={dashboard.toggle_focus(@service)}>
+    <button
+      class="plain name"
+      aria-expanded={@is_open}
+      on.click={dashboard.toggle_service(@service)}
+    >
       <strong><Icon name={icons.chevron_right}/>{@service.label}</strong>
       <Verdict score={@score}/>
       <small>
@@ -132,7 +136,7 @@ view IncidentNotes() {
   for incident in dashboard.week.incidents
       if incident.from < @span.to and @span.from < incident.to {
     <p class="incident hint">
-      <strong>"{incident.story.title}, {clock.stretch(incident.from, incident.to)}. "</strong>
+      <strong>"{incident.story.title}, {clock.range_label(incident.from, incident.to)}. "</strong>
       {incidents.explain(incident.story)}
     </p>
   }

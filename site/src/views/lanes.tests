@@ -25,7 +25,7 @@ test "a lane colors exactly the missed minutes, and has room for its peak" {
   expect tab.attribute(css("#lane-laboratory .target"), "y1") == "-60"
 }
 
-test "dragging across a lane zooms to that stretch on release" {
+test "dragging across a lane zooms to those minutes on release" {
   tab = open_tab("/")
   start_drag(tab, lane_chart("surgery"), friday + 900, friday + 720)
   expect text(tab, "#span") == "Fri 00:00 to 24:00" and tab.count(css(".marquee")) == 7

@@ -45,7 +45,7 @@ view Controls() {
       aria-label="Invented week"
       value={dashboard.week_number}
       on.change={
-        failure.unpin()
+        failure.clear_pin()
         dashboard.show_week(value)
       }
       on.keydown={
@@ -63,7 +63,7 @@ view Controls() {
       class="ghost"
       disabled={not dashboard.is_filtered}
       on.click={
-        failure.unpin()
+        failure.clear_pin()
         dashboard.clear_filters()
       }
     >

@@ -71,7 +71,7 @@ view WeekChart() {
           <Outline shape={dashboard.shapes[Int(service)]}/>
         </g>
       }
-      // These come last, so that one service's calm stretch can't cover another's miss.
+      // These come last, so that one service's calm minutes can't cover another's miss.
       for service in Service.all if dashboard.filter.includes(service) {
         <g transform="scale(1 {1.0 / F64(service.target)})">
           <Excesses shape={dashboard.shapes[Int(service)]}/>
@@ -85,6 +85,6 @@ view WeekChart() {
 
 table cursor_for(grip: Grip) -> Literal {
   :draw(_)     => "crosshair"
-  :stretch(_)  => "ew-resize"
+  :resize(_)   => "ew-resize"
   :slide(_, _) => "grab"
 }

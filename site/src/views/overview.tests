@@ -17,7 +17,7 @@ test "the services follow the brush while it's being dragged" {
   expect text(tab, "#span") == "Tue 01:00 to 16:00"
 }
 
-test "the brush can be slid and stretched, and is drawn over its span" {
+test "the brush can be slid and resized, and is drawn over its span" {
   tab = open_tab("/")
   drag(tab, week_chart(), 6400, 5680)
   expect text(tab, "#span") == "Thu 12:00 to Fri 12:00"

@@ -60,11 +60,11 @@ pub view Ranking() {
       <button class="small" disabled={dashboard.figures.counts_nothing()} on.click={download()}>
         <Icon name={icons.download}/>"Download ranking"
       </button>
-      if dashboard.focus is some(service) {
+      if dashboard.service is some(service) {
         <button
           class="small"
           aria-label="Stop filtering by {service.label}"
-          on.click={dashboard.toggle_focus(service)}
+          on.click={dashboard.toggle_service(service)}
         >
           {service.label}<Icon name={icons.x}/>
         </button>

@@ -14,7 +14,7 @@ pub view Scrubber() {
           <Icon name={icons.play}/>"Replay"
         }
       </button>
-      <button class="small" disabled={failure.pinned is none} on.click={failure.return_to_worst()}>
+      <button class="small" disabled={failure.pinned is none} on.click={failure.unpin()}>
         <Icon name={icons.pin_off}/>"Unpin"
       </button>
     </div>

@@ -62,9 +62,9 @@ test "in any span, a thumb moves its own edge as far as it can, and leaves the o
       tab.press_in(label, key)
       expect text(tab, "#span")
         == if thumb == "Start" {
-          clock.stretch(wanted.clamp(0, to - 30), to)
+          clock.range_label(wanted.clamp(0, to - 30), to)
         } else {
-          clock.stretch(from, wanted.clamp(from + 30, clock.week))
+          clock.range_label(from, wanted.clamp(from + 30, clock.week))
         }
     }
   }

@@ -30,7 +30,7 @@ fn row_of(week: Int, totals: Totals?) -> Row {
 fn figure(minutes: Int?) -> Text { minutes?.with_commas() else "…" }
 
 fn open_whole(week: WeekNumber) {
-  if week != dashboard.week_number { failure.unpin() }
+  if week != dashboard.week_number { failure.clear_pin() }
   dashboard.show_week(week)
   dashboard.show_span(whole_week)
   Window.scroll_to("charts")
@@ -39,7 +39,11 @@ fn open_whole(week: WeekNumber) {
 pub view WeekTable() {
   var answer: Answer? = none
   var query = Query { page_size: last_week }
-  live asked = Question { plan: planning.chosen, hours: dashboard.hours, service: dashboard.focus }
+  live asked = Question {
+    plan: planning.chosen,
+    hours: dashboard.hours,
+    service: dashboard.service,
+  }
 
   // An answer is kept with its question, so that an earlier one can't show even for a frame.
   live current = if @answer?.asked == @asked { @answer } else { none }
@@ -72,7 +76,7 @@ pub view WeekTable() {
     } else if @by_week is none {
       "The weeks couldn't be worked out. Reload the page to try again."
     } else {
-      "Minutes over target for {dashboard.focus?.label else "every service"}, in {if dashboard.hours.is_empty() { "all" } else { "the chosen" }} hours of each whole week."
+      "Minutes over target for {dashboard.service?.label else "every service"}, in {if dashboard.hours.is_empty() { "all" } else { "the chosen" }} hours of each whole week."
     }
   </p>
   <data_table.Table table={@table} label="All weeks" cards={false} class="listing compact weeks">

@@ -1,4 +1,4 @@
-// Each stretch of the selection that a service spent over its target.
+// Each stretch that a service spent over its target, in the selection.
 import fields
 import icons { Icon }
 import extra/data_table
@@ -6,7 +6,7 @@ import ../charts/brush
 import ../dashboard
 import ../failure
 import ../rules/clock
-import ../rules/episodes { Episode }
+import ../rules/stretches { Stretch }
 import ../rules/network { Link }
 import ./paging { paging }
 
@@ -31,19 +31,19 @@ const columns = [
   data_table.actions_column("Inspect"),
 ]
 
-fn row_of(episode: Episode) -> Row {
+fn row_of(stretch: Stretch) -> Row {
   Row {
-    service: episode.service.label,
-    systems: episode.systems.map(system => system.label).join(", "),
-    link: episode.systems[0].link,
-    from: episode.from,
-    minutes: episode.minutes,
-    peak: episode.peak.loss,
-    peak_minute: episode.peak.minute,
+    service: stretch.service.label,
+    systems: stretch.systems.map(system => system.label).join(", "),
+    link: stretch.systems[0].link,
+    from: stretch.from,
+    minutes: stretch.minutes,
+    peak: stretch.peak.loss,
+    peak_minute: stretch.peak.minute,
   }
 }
 
-fn Row.when(self) -> Text { clock.stretch(@from, @from + @minutes) }
+fn Row.when(self) -> Text { clock.range_label(@from, @from + @minutes) }
 
 fn inspect(row: Row) {
   dashboard.show_span(brush.around(row.from, row.from + row.minutes))
@@ -51,9 +51,9 @@ fn inspect(row: Row) {
   Window.scroll_into_view("charts")
 }
 
-pub view EpisodeTable() {
+pub view StretchTable() {
   live pages = paging()
-  live rows = episodes.join(dashboard.figures.misses).map(row_of)
+  live rows = stretches.join(dashboard.figures.misses).map(row_of)
   live table = data_table.table(
     @rows,
     row => "{row.service} {row.from}",

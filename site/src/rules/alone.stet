@@ -1,5 +1,5 @@
 // The ranking's "Alone" is the minutes won back by fixing only that system. This compares the
-// report on a log with the report on any such repair of it.
+// report on a log with the report on any log in which that system is fixed.
 import ./blame { minutes_over }
 import ./exposure { Track, is_late, measure, measure_all }
 import ./network { Service, System }
@@ -9,7 +9,7 @@ import ./transfers { Transfer }
 
 // In `fixed`, the other systems sent just what they did, and this one is never late for a service
 // that relies on it.
-spec fn is_repair(fixed: [Transfer], log: [Transfer], system: System, minutes: Int) -> Bool {
+spec fn fixes_only(fixed: [Transfer], log: [Transfer], system: System, minutes: Int) -> Bool {
   (every sent: Transfer {
     if sent.system != system { fixed.has(sent) == log.has(sent) }
   })
@@ -20,26 +20,26 @@ spec fn is_repair(fixed: [Transfer], log: [Transfer], system: System, minutes: I
     }
 }
 
-pub proof fn a_repair_wins_back_alone(
+pub proof fn fixing_a_system_wins_back_alone(
   log: [Transfer],
   fixed: [Transfer],
   system: System,
   minutes: Size,
   filter: Filter,
 ) {
-  require is_repair(fixed, log, system, minutes)
+  require fixes_only(fixed, log, system, minutes)
 
   spec before = report(measure_all(log, minutes), filter)
   spec after = report(measure_all(fixed, minutes), filter)
   claim before.misses.size - after.misses.size == before.alone(system)
 
   spec tracks = measure_all(log, minutes)
-  spec repaired = measure_all(fixed, minutes)
-  prove every at, track in tracks { wins_back(track, repaired[at], system, filter.period) } by {
+  spec fixed_tracks = measure_all(fixed, minutes)
+  prove every at, track in tracks { wins_back(track, fixed_tracks[at], system, filter.period) } by {
     in_one_service(log, fixed, system, minutes, track.service, filter.period)
   }
 
-  in_total(tracks, repaired, system, filter)
+  in_total(tracks, fixed_tracks, system, filter)
 }
 
 spec fn wins_back(before: Track, after: Track, system: System, period: Period) -> Bool {
@@ -67,7 +67,7 @@ proof fn in_one_service(
   service: Service,
   period: Period,
 ) {
-  require is_repair(fixed, log, system, minutes)
+  require fixes_only(fixed, log, system, minutes)
 
   spec before = measure(log, service, minutes)
   spec after = measure(fixed, service, minutes)
@@ -90,7 +90,7 @@ proof fn in_one_minute(
   service: Service,
   minute: Int,
 ) {
-  require is_repair(fixed, log, system, minutes) and 0 <= minute < minutes
+  require fixes_only(fixed, log, system, minutes) and 0 <= minute < minutes
 
   spec before = measure(log, service, minutes).readings[minute]
   spec after = measure(fixed, service, minutes).readings[minute]

@@ -8,7 +8,7 @@ test "the longest missed target comes first, and can be inspected" {
   tab = open_tab("/")
   storm = oracle.misses(4, friday, saturday).filter(it => it.system == :monitors)
   peak = storm.sorted_by(it => -it.loss)[0]
-  when = clock.stretch(storm[0].minute, storm[storm.size - 1].minute + 1)
+  when = clock.range_label(storm[0].minute, storm[storm.size - 1].minute + 1)
   expect tab.texts(css("#details td"))[..5]
     == ["Intensive care", "Bedside monitors", when, "{storm.size} min", clock.duration(peak.loss)]
 
