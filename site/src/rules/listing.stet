@@ -1,5 +1,4 @@
 // The part of the transfer log that a filter selects.
-import csv
 import ./clock
 import ./network { System }
 import ./report { Filter }
@@ -26,13 +25,23 @@ spec fn is_listed(sent: Transfer, log: [Transfer], filter: Filter) -> Bool {
   }
 }
 
+// The systems that the chosen service relies on. With none chosen, that's all of them.
+fn relied_on(filter: Filter) -> List<System> {
+  claim every system: System {
+    result.count(it => it == system) == Int(is_covered(system, Filter { ..filter, hidden: [] }))
+  }
+
+  if filter.service is some(service) { service.systems() } else { System.all }
+}
+
 // A transfer is listed if, in some counted minute, it was taken, on its way or ending, or was its
 // system's newest copy at the recovery site.
 pub fn select(log: [Transfer], filter: Filter) -> List<Transfer> {
   // None is missing, extra or repeated, and they keep the log's order.
   claim result == log.filter(sent => is_listed(sent, log, filter))
 
-  relied_on = filter.service.map(service => service.systems())
+  covered = relied_on(filter).filter(system => not filter.hidden.has(system))
+  prove every system: System { covered.has(system) == is_covered(system, filter) }
   points = System.all.map(system => restore_points(log, system, clock.week))
   prove every sent in log {
     every minute, point in points[Int(sent.system)] {
@@ -41,9 +50,16 @@ pub fn select(log: [Transfer], filter: Filter) -> List<Transfer> {
     }
   }
 
+  prove every sent in log {
+    (touches(sent, filter) or is_restored_from(sent, points[Int(sent.system)], filter))
+      == any minute in 0..clock.week {
+        filter.period.has(minute)
+          and (sent.taken <= minute <= sent.ended or is_newest(sent, log, minute))
+      }
+  }
+
   log.filter(
-    sent => not filter.hidden.has(sent.system)
-      and (relied_on?.has(sent.system) else true)
+    sent => covered.has(sent.system)
       and (touches(sent, filter) or is_restored_from(sent, points[Int(sent.system)], filter))
   )
 }
@@ -106,10 +122,7 @@ pub fn out_of_view(filter: Filter) -> List<System> {
   claim every i in 1..result.size { result[i - 1].label <= result[i].label }
 
   if filter.period.is_empty() { return [] }
-  relied_on = filter.service.map(service => service.systems())
-  named =
-    System.all.filter(system => filter.hidden.has(system) and (relied_on?.has(system) else true))
-  prove every system: System { System.all.count(it => it == system) == 1 }
+  named = relied_on(filter).filter(system => filter.hidden.has(system))
   prove every system: System { named.count(it => it == system) <= 1 }
   named.sorted_by(system => system.label)
 }
@@ -119,27 +132,4 @@ pub proof fn each_transfer_is_listed_or_its_system_named(log: [Transfer], filter
   claim every sent in select(log, Filter { ..filter, hidden: [] }) {
     select(log, filter).has(sent) != out_of_view(filter).has(sent.system)
   }
-}
-
-pub fn to_csv(log: [Transfer], filter: Filter) -> Text {
-  var writer = csv.Writer.for_programs(',')
-  writer.write_row(["system", "link", "taken", "ended", "outcome", "taken_minute", "ended_minute"])
-  for system in out_of_view(filter) {
-    writer.write_row([system.label, system.link.label, "", "", "out of view", "", ""])
-  }
-
-  for sent in select(log, filter) {
-    Transfer { system, taken, ended, outcome } = sent
-    writer.write_row([
-      system.label,
-      system.link.label,
-      clock.day_and_time(taken),
-      clock.day_and_time(ended),
-      outcome.name,
-      "{taken}",
-      "{ended}",
-    ])
-  }
-
-  writer.take_text()
 }

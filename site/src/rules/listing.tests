@@ -16,9 +16,6 @@ expect times(Filter { hidden: [:blood] }) == [10]
 expect times(Filter { period: Period { hours: [3] } }) == [10, 120]
 expect times(Filter { period: Period { span: Span { from: 0, to: 60 }, hours: [3] } }).is_empty()
 
-expect to_csv(log, Filter {}).lines()[3]
-  == "Blood bank,Internet VPN,Mon 00:50,Mon 01:00,failed,50,60"
-
 test "a copy that's overtaken, or replaced as the span begins, is never the newest in it" {
   copies = [
     Transfer { system: :blood, taken: -9, ended: -5 },

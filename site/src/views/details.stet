@@ -3,7 +3,7 @@ import browser
 import icons { Icon }
 import widgets/tabs
 import ../dashboard
-import ../rules/listing
+import ../files/log_file
 import ./stretch_table { StretchTable }
 import ./log_table { LogTable }
 import ./week_table { WeekTable }
@@ -15,7 +15,7 @@ table Tab   | label: Str {
 }
 
 fn download_log() {
-  text = listing.to_csv(dashboard.week.log, dashboard.filter)
+  text = log_file.to_csv(dashboard.week.log, dashboard.filter)
   Files.download(File([text], "transfers-week-{dashboard.week_number}.csv"))
 }
 
