@@ -21,6 +21,11 @@ pub data Report { scores: List<Score>, misses: List<Miss>, ranking: List<Blame>,
 
 pub fn Report.counts_nothing(self) -> Bool { @scores.all(it => it.counted == 0) }
 
+// A system's minutes in the ranking, which are 0 if it isn't there.
+pub fn Report.minutes_of(self, system: System) -> Int {
+  @ranking.first_where(it => it.system == system)?.minutes else 0
+}
+
 // The minutes that fixing only this system would win back, as alone.stet proves.
 pub fn Report.alone(self, system: System) -> Int {
   @misses.count(miss => miss.system == system and miss.is_alone)

@@ -7,13 +7,12 @@ import extra/data_table
 import widgets/combobox { MultiSelect, Option }
 import ../dashboard
 import ../planning
-import ../plans/trial { Compared }
-import ../ranking_file
-import ../rules/blame { Blame }
+import ../ranking/standings { Minutes, Standing }
+import ../files/ranking_file
 import ../rules/network { System }
 
-data Standing { system: System, name: Text, minutes: Int, alone: Int, with_plan: Int }
-Standing is fields.Fields
+data Row { system: System, name: Text, minutes: Int, alone: Int, with_plan: Int? }
+Row is fields.Fields
 
 live columns = [
   data_table.column("name", "System"),
@@ -23,15 +22,9 @@ live columns = [
   data_table.actions_column("Repair or hide", width: 60),
 ].filter(column => planning.has_plan or column.field != "with_plan")
 
-fn standing(of: Compared) -> Standing {
-  Compared { system, minutes, with_plan } = of
-  Standing {
-    system,
-    name: system.label,
-    minutes,
-    alone: dashboard.figures.alone(system),
-    with_plan,
-  }
+fn row_of(standing: Standing) -> Row {
+  Standing { system, minutes, alone } = standing
+  Row { system, name: system.label, minutes: minutes.happened, alone, with_plan: minutes.with_plan }
 }
 
 fn download() {
@@ -42,8 +35,9 @@ fn download() {
 }
 
 pub view Ranking() {
-  live planned: List<Blame> = if planning.has_plan { planning.figures.ranking } else { [] }
-  live rows = trial.compare(dashboard.figures.ranking, @planned).map(it => standing(it))
+  live planned = if planning.has_plan { planning.figures } else { none }
+  live ranked = standings.compare(dashboard.figures, @planned)
+  live rows = @ranked.rows.map(row_of)
   live table = data_table.table(@rows, row => row.name, @columns, default_sort: "-minutes")
   live most = @rows.first()?.minutes else 1
   live why_empty = if dashboard.figures.counts_nothing() {
@@ -91,11 +85,11 @@ pub view Ranking() {
     if planning.has_plan {
       <p class="hint planned">"With plan: its minutes, had the plan's repairs been made."</p>
     }
-    <OutOfView/>
+    <OutOfView minutes={@ranked.out_of_view}/>
   </section>
 }
 
-view NameAndBar(row: Standing, most: Int) {
+view NameAndBar(row: Row, most: Int) {
   {row.name}
   if row.minutes > 0 {
     <span class="bar via-{row.system.link.name}" style.width="{row.minutes * 100 / most}%"></span>
@@ -126,19 +120,18 @@ view HideButton(system: System) {
 
 fn option(system: System) -> Option { Option { value: system.name, label: system.label } }
 
-view OutOfView() {
+view OutOfView(minutes: Minutes?) {
   var search = ""
   live matches = System.all.filter(system => text_search.contains(system.label, @search))
-  live with_plan = if planning.has_plan { planning.figures.out_of_view } else { 0 }
 
   <div class="out-of-view">
-    if dashboard.figures.out_of_view > 0 or @with_plan > 0 {
+    if minutes is some(hidden) {
       <p id="out-of-view" role="status">
         <span class="swatch hatched"></span>
-        <strong>"{dashboard.figures.out_of_view.with_commas()} min out of view."</strong>
+        <strong>"{hidden.happened.with_commas()} min out of view."</strong>
         " They still count. "
-        if planning.has_plan {
-          <span class="planned">"With plan, {@with_plan.with_commas()} min."</span>
+        if hidden.with_plan is some(with_plan) {
+          <span class="planned">"With plan, {with_plan.with_commas()} min."</span>
         }
       </p>
     }

@@ -1,6 +1,7 @@
-import ./rules/exposure
-import ./testing/samples
-import ./rules/transfers { Transfer }
+import ../rules/exposure
+import ../rules/network { System }
+import ../testing/samples
+import ../rules/transfers { Transfer }
 
 // Returns the lines below the headings. `extra` has the copies that a plan adds.
 fn lines(filter: Filter, extra: List<Transfer> = []) -> List<Text> {
