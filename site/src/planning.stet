@@ -3,6 +3,7 @@ import ./charts/sawtooth
 import ./dashboard
 import ./plans/plan { Plan, Repair }
 import ./plans/trial
+import ./rules/exposure { Track }
 import ./rules/network { System }
 import ./rules/report
 
@@ -11,15 +12,12 @@ pub var chosen = dashboard.opened.plan
 // The system that the form for a repair was opened with, while it's open.
 pub var started: System? = none
 
-// These are worked out only when they're drawn, so they cost nothing until there's a plan.
-pub live has_plan = not @chosen.is_empty()
-pub live tracks = trial.tracks_with(dashboard.week, @chosen.repairs)
+// Each of these is none while there's no plan.
+pub live tried = trial.try_out(@chosen, dashboard.week)
+pub live figures = @tried.map(it => report.report(it.tracks, dashboard.filter))
+pub live outlines = @tried.map(it => it.tracks.map(outline_of))
 
-pub live outlines =
-  @tracks.map(track => sawtooth.draw(track.readings, track.service.target).outline)
-
-pub live figures = report.report(@tracks, dashboard.filter)
-pub live parts = @chosen.repairs.map(repair => trial.part_of(@chosen, repair, dashboard.week))
+fn outline_of(track: Track) -> Text { sawtooth.draw(track.readings, track.service.target).outline }
 
 pub fn start_repair(system: System) { @started = system }
 

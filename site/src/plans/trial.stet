@@ -18,6 +18,18 @@ pub fn missed(tracks: [Track], filter: Filter) -> Int {
   find_misses(tracks, filter).size
 }
 
+// The week with the whole plan, and each repair's part in it.
+pub data Trial { tracks: List<Track>, parts: List<Part> }
+
+// Returns none for a plan with no repairs, which is the same as having no plan.
+pub fn try_out(plan: Plan, week: Week) -> Trial? {
+  if plan.is_empty() { return none }
+  Trial {
+    tracks: tracks_with(week, plan.repairs),
+    parts: plan.repairs.map(repair => part_of(plan, repair, week)),
+  }
+}
+
 // One repair's copies, and the week with the rest of the plan. No filter changes these.
 pub data Part { repair: Repair, copies: List<Transfer>, without: List<Track> }
 

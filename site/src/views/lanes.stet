@@ -34,7 +34,7 @@ pub view Lanes() {
 view Legend() {
   <p class="legend hint">
     <span><span class="dashes"></span>"Target"</span>
-    if planning.has_plan {
+    if planning.tried is not none {
       <span class="planned"><span class="stroke"></span>"With plan"</span>
     }
     <span>"Over target, waiting on:"</span>
@@ -73,10 +73,12 @@ view ServiceLane(track: Track) {
       target={@service.target}
       peak={track.peak(dashboard.span)}
       loss={@reading.loss}
-      planned={if planning.has_plan { planning.outlines[Int(@service)] } else { none }}
+      planned={planning.outlines.map(all => all[Int(@service)])}
     />
     <Readout reading={@reading} is_missed={track.misses(@reading)}/>
-    if planning.has_plan { <WithPlan service={@service}/> }
+    if planning.tried is some(tried) and planning.figures is some(planned) {
+      <WithPlan track={tried.tracks[Int(@service)]} score={planned.scores[Int(@service)]}/>
+    }
   </div>
   if @is_open { <Systems track={track}/> }
 }
@@ -88,16 +90,14 @@ view Readout(reading: Reading, is_missed: Bool) {
   </div>
 }
 
-view WithPlan(service: Service) {
-  live score = planning.figures.scores[Int(service)]
-  live reading = planning.tracks[Int(service)].readings[failure.minute]
-  live is_missed = planning.tracks[Int(service)].misses(@reading)
+view WithPlan(track: Track, score: Score) {
+  live reading = track.readings[failure.minute]
 
   <p class="planned score">
     "With plan "
-    if @score.worst is some(worst) {
-      <PlannedFigure is_missed={@score.missed > 0}>
-        if @score.missed == 0 { "met" } else { "{@score.missed.with_commas()} min" }
+    if score.worst is some(worst) {
+      <PlannedFigure is_missed={score.missed > 0}>
+        if score.missed == 0 { "met" } else { "{score.missed.with_commas()} min" }
       </PlannedFigure>
       " · peak {clock.duration(worst.loss)}"
     } else {
@@ -106,7 +106,9 @@ view WithPlan(service: Service) {
   </p>
   <p class="planned loss">
     "With plan "
-    <PlannedFigure is_missed={@is_missed}>"{clock.duration(@reading.loss)} lost"</PlannedFigure>
+    <PlannedFigure is_missed={track.misses(@reading)}>
+      "{clock.duration(@reading.loss)} lost"
+    </PlannedFigure>
   </p>
 }
 

@@ -5,7 +5,7 @@ import extra/data_table
 import ../dashboard
 import ../planning
 import ../plans/plan { Repair }
-import ../plans/trial { Part }
+import ../plans/trial { Part, Trial }
 import ../rules/network { System }
 
 data Row { repair: Repair, system: Text, link: Text, worth: Int, link_time: Int }
@@ -20,18 +20,18 @@ const columns = [
   data_table.actions_column("Remove"),
 ]
 
-fn row_of(part: Part) -> Row {
+fn row_of(part: Part, tried: Trial) -> Row {
   Row {
     repair: part.repair,
     system: part.repair.system.label,
     link: part.repair.link.label,
-    worth: part.worth(planning.tracks, dashboard.filter),
+    worth: part.worth(tried.tracks, dashboard.filter),
     link_time: part.link_time(dashboard.filter.period),
   }
 }
 
 fn counted(minutes: Int) -> Text {
-  if planning.figures.counts_nothing() { "not counted" } else { "{minutes.with_commas()} min" }
+  if dashboard.figures.counts_nothing() { "not counted" } else { "{minutes.with_commas()} min" }
 }
 
 pub view PlanPanel() {
@@ -41,7 +41,7 @@ pub view PlanPanel() {
     <header>
       <h2>"Plan"</h2>
       <div class="row end">
-        if planning.has_plan {
+        if planning.tried is not none {
           <button class="ghost small" on.click={planning.remove_all()}>"Remove all repairs"</button>
         }
         <button class="small" on.click={planning.start_repair(@suggested)}>
@@ -49,25 +49,25 @@ pub view PlanPanel() {
         </button>
       </div>
     </header>
-    if not planning.has_plan {
-      <p class="hint">
-        "Send extra copies of a system over any link, and see what they would have won."
-      </p>
-    } else {
-      <Repairs/>
+    if planning.tried is some(tried) {
+      <Repairs tried={tried}/>
       <p class="hint">
         "Worth: how many more minutes would be missed without it, keeping the others."
       </p>
       <p class="hint">
         "Link time: the counted minutes in which one of its copies would be on its way."
       </p>
+    } else {
+      <p class="hint">
+        "Send extra copies of a system over any link, and see what they would have won."
+      </p>
     }
     <p class="hint">"Extra copies are assumed to slow no other copy."</p>
   </section>
 }
 
-view Repairs() {
-  live rows = planning.parts.map(part => row_of(part))
+view Repairs(tried: Trial) {
+  live rows = tried.parts.map(part => row_of(part, tried))
   live table = data_table.table(@rows, row => "{row.system} {row.link}", columns)
 
   <data_table.Table table={@table} label="Repairs" class="listing">

@@ -20,7 +20,7 @@ live columns = [
   data_table.column("alone", "Alone"),
   data_table.column("with_plan", "With plan", cell_class: "planned"),
   data_table.actions_column("Repair or hide", width: 60),
-].filter(column => planning.has_plan or column.field != "with_plan")
+].filter(column => planning.tried is not none or column.field != "with_plan")
 
 fn row_of(standing: Standing) -> Row {
   Standing { system, minutes, alone } = standing
@@ -29,14 +29,12 @@ fn row_of(standing: Standing) -> Row {
 
 fn download() {
   week = dashboard.week_number
-  planned = if planning.has_plan { planning.figures } else { none }
-  text = ranking_file.to_csv(week, dashboard.filter, dashboard.figures, planned)
+  text = ranking_file.to_csv(week, dashboard.filter, dashboard.figures, planning.figures)
   Files.download(File([text], "ranking-week-{week}.csv"))
 }
 
 pub view Ranking() {
-  live planned = if planning.has_plan { planning.figures } else { none }
-  live ranked = standings.compare(dashboard.figures, @planned)
+  live ranked = standings.compare(dashboard.figures, planning.figures)
   live rows = @ranked.rows.map(row_of)
   live table = data_table.table(@rows, row => row.name, @columns, default_sort: "-minutes")
   live most = @rows.first()?.minutes else 1
@@ -82,7 +80,7 @@ pub view Ranking() {
       }
     </data_table.Table>
     <p class="hint">"Alone: the minutes won back by fixing only that system."</p>
-    if planning.has_plan {
+    if planning.tried is not none {
       <p class="hint planned">"With plan: its minutes, had the plan's repairs been made."</p>
     }
     <OutOfView minutes={@ranked.out_of_view}/>

@@ -28,19 +28,18 @@ pub view Summary() {
     </Figure>
     <Worst/>
     <MostResponsible/>
-    if planning.has_plan { <WithPlan/> }
+    if planning.figures is some(planned) { <WithPlan missed={planned.misses.size}/> }
   </dl>
 }
 
-view WithPlan() {
-  live missed = planning.figures.misses.size
-  live won = dashboard.figures.misses.size - @missed
-  live is_counted = not planning.figures.counts_nothing()
+view WithPlan(missed: Int) {
+  live won = dashboard.figures.misses.size - missed
+  live is_counted = not dashboard.figures.counts_nothing()
 
   <Figure
     class="planned"
     name="Over target with plan"
-    value={if @is_counted { @missed.with_commas() } else { "Not counted" }}
+    value={if @is_counted { missed.with_commas() } else { "Not counted" }}
   >
     "minutes, if repaired"
   </Figure>

@@ -21,7 +21,7 @@ live columns = [
   data_table.column("happened", "Happened"),
   data_table.column("with_plan", "With plan", cell_class: "planned"),
   data_table.column("won", "Won", cell_class: "planned"),
-].filter(column => planning.has_plan or column.field is "week" | "happened")
+].filter(column => planning.tried is not none or column.field is "week" | "happened")
 
 fn row_of(week: Int, totals: Totals?) -> Row {
   Row { week, happened: totals?.happened, with_plan: totals?.with_plan, won: totals?.won() }
@@ -100,7 +100,7 @@ pub view WeekTable() {
 view Sums(totals: Totals?) {
   <dl id="week-totals">
     <div><dt class="hint">"Total, as it happened"</dt><dd>{figure(totals?.happened)}</dd></div>
-    if planning.has_plan {
+    if planning.tried is not none {
       <div class="planned">
         <dt class="hint">"With plan"</dt><dd>{figure(totals?.with_plan)}</dd>
       </div>
