@@ -1,7 +1,7 @@
 // The page's state: which week it shows and how that's filtered. Everything else follows from
 // those.
-import router
-import ./bookmark { Bookmark, WeekNumber }
+import ./address
+import ./bookmark { WeekNumber }
 import ./charts/sawtooth
 import ./invented/replication
 import ./rules/clock { Hour }
@@ -11,7 +11,7 @@ import ./rules/period { Period, Span, whole_week }
 import ./rules/report { Filter }
 import ./rules/scores { worst_of }
 
-pub var opened = in_address()
+var opened = address.read_view()
 pub var week_number = @opened.week
 pub var span = @opened.filter.period.span
 pub var hours = @opened.filter.period.hours
@@ -36,8 +36,6 @@ pub live worst = worst_of(@included_scores)
 // The chart of hours ignores its own filter, so that there's still something to choose from.
 pub live misses_at_any_hour =
   report.find_misses(@tracks, Filter { ..@filter, period: Period { span: @span } })
-
-pub fn in_address() -> Bookmark { bookmark.parse(router.url.cut('#').0.cut('?').1 else "") }
 
 pub fn show_week(number: WeekNumber) { @week_number = number }
 

@@ -1,10 +1,11 @@
 // The moment at which the main site is imagined to fail.
+import ./address
 import ./dashboard
 
 const replay_tick = 60ms
 const replay_steps = 360
 
-pub var pinned = dashboard.opened.pinned
+pub var pinned = address.read_view().pinned
 var hovered: Int? = none
 
 // Until a moment in the span is picked, it's the worst one there.

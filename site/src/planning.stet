@@ -1,4 +1,5 @@
 // The plan that's being tried. It isn't a filter, and nothing in dashboard.stet can see it.
+import ./address
 import ./charts/sawtooth
 import ./dashboard
 import ./plans/plan { Plan, Repair }
@@ -7,7 +8,7 @@ import ./rules/exposure { Track }
 import ./rules/network { System }
 import ./rules/report
 
-pub var chosen = dashboard.opened.plan
+pub var chosen = address.read_view().plan
 
 // The system that the form for a repair was opened with, while it's open.
 pub var started: System? = none

@@ -1,38 +1,17 @@
-// The page's title and its controls. This also keeps the address up to date.
+// The page's title and its controls.
 import browser
 import icons { Icon }
-import router
 import widgets/toasts
-import ../bookmark { Bookmark }
+import ../address
+import ../bookmark
 import ../commands
 import ../dashboard
 import ../failure
-import ../planning
-
-live mark = Bookmark {
-  week: dashboard.week_number,
-  filter: dashboard.filter,
-  pinned: failure.pinned,
-  plan: planning.chosen,
-}
-
-live address = "{router.url.cut('?').0.cut('#').0}?{bookmark.write(@mark)}"
-
-// A drag or a replay needn't be slowed here, since the router keeps within a browser's limit on
-// changes of address.
-task keep_address {
-  restart on @mark, router.url
-
-  if dashboard.in_address() != @mark and Href.on_this_site(@address) is some(current) {
-    router.replace(current)
-  }
-}
 
 action copy_link() {
   skip if running
 
-  // The browser's own address can be a moment behind, after a burst of changes.
-  if await Clipboard.write("{window.origin}{@address}") {
+  if await Clipboard.write("{window.origin}{address.path}") {
     toasts.show("Copied a link to this view.", kind: :success)
   } else {
     toasts.show("The link couldn't be copied. It's in the address bar.", kind: :error)
