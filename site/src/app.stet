@@ -1,7 +1,6 @@
 import widgets/toasts
 import widgets/tooltips
 import ./commands
-import ./dragging
 import ./planning
 import ./views/bars { Hours, Links }
 import ./views/details { Details }
@@ -15,7 +14,7 @@ import ./views/repair_form { RepairForm }
 import ./views/summary { Summary }
 
 view Page() {
-  <main on.keydown.escape={dragging.cancel()} on.keydown={commands.press(event)}>
+  <main on.keydown={commands.press(event)}>
     <Masthead/>
     <div class="charts">
       <div class="charts" id="charts"><Summary/><Overview/><Lanes/></div>

@@ -1,5 +1,6 @@
-// What the toolbar and the keyboard can do.
+// What the keys do, and the buttons and menus that share their work or change more than one thing.
 import widgets/shortcuts { Command }
+import ./bookmark { WeekNumber }
 import ./charts/brush
 import ./dashboard
 import ./dragging
@@ -28,11 +29,18 @@ var listener = shortcuts.Listener()
 
 pub fn close_help() { @shows_help = false }
 
-// A menu counts as a text field, since a letter picks an option there. It keeps the focus after it
-// closes, so the shortcuts come first. While it's open, the browser keeps the keys for it.
+// Every key that's pressed outside a dialog comes here.
 pub fn press(event: KeyEvent) {
-  is_typing = event.in_text_field and Window.find("select:focus", "").is_empty()
-  key = KeyEvent { ..event, in_text_field: is_typing }
+  if event.key == "Escape" and not event.shift { dragging.cancel() }
+
+  // A menu counts as a text field, since a letter picks an option there. It keeps the focus after
+  // it closes, so the shortcuts come first. While it's open, the browser keeps the keys for it.
+  is_in_menu = event.in_text_field and not Window.find("select:focus", "").is_empty()
+
+  // The list of keys has "Zoom in" as a capital, which would pick the next "Invented week".
+  if is_in_menu and event.shift and event.key.lower_ascii() == "i" { event.prevent_default() }
+
+  key = KeyEvent { ..event, in_text_field: event.in_text_field and not is_in_menu }
   if @listener.press(key, all) is some(chosen) { run(chosen) }
 }
 
@@ -54,4 +62,15 @@ pub fn run(chosen: Action) {
     :unpin => failure.unpin()
     :help => @shows_help = true
   }
+}
+
+// A pinned minute belongs to its week.
+pub fn open_week(number: WeekNumber) {
+  if number != dashboard.week_number { failure.clear_pin() }
+  dashboard.show_week(number)
+}
+
+pub fn clear_filters_and_pin() {
+  failure.clear_pin()
+  dashboard.clear_filters()
 }

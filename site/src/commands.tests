@@ -121,3 +121,34 @@ test "wherever Tab takes the focus, the keys work, unless it's in a field for ty
 
   expect fields == 1
 }
+
+fn week_span_and_total(tab: BrowserTab) -> List<Text> {
+  [tab.value("Invented week"), text(tab, "#span"), tab.texts(css("#summary .value"))[0]]
+}
+
+test "after a week is chosen, the keys do what their list says" {
+  tab = open_tab("/")
+  tab.type("Invented week", "Invented week 5")
+  expect tab.is_focused("Invented week")
+  expect week_span_and_total(tab) == ["5", "Fri 00:00 to 24:00", "575"]
+  tab.press("i")
+  expect week_span_and_total(tab) == ["5", "Fri 06:00 to 18:00", "540"]
+  tab.press("w")
+  expect week_span_and_total(tab) == ["5", "Mon 00:00 to Sun 24:00", "3,108"]
+  tab.press("?")
+  expect tab.is_visible("How to read this page")
+}
+
+test "a key that's typed as the capital in the list doesn't change the week either" {
+  tab = open_tab("/")
+  tab.press_in("Invented week", "shift+i")
+  expect tab.value("Invented week") == "4"
+}
+
+test "the arrow keys step through the weeks from the menu" {
+  tab = open_tab("/")
+  tab.press("tab")
+  expect tab.is_focused("Invented week")
+  for _ in 0..2 { tab.press("down") }
+  expect week_span_and_total(tab) == ["6", "Fri 00:00 to 24:00", "241"]
+}

@@ -6,7 +6,6 @@ import ../address
 import ../bookmark
 import ../commands
 import ../dashboard
-import ../failure
 
 action copy_link() {
   skip if running
@@ -23,16 +22,7 @@ view Controls() {
     <select
       aria-label="Invented week"
       value={dashboard.week_number}
-      on.change={
-        failure.clear_pin()
-        dashboard.show_week(value)
-      }
-      on.keydown={
-        // The list of keys has "Zoom in" as a capital, which would pick the next "Invented week".
-        if event.shift and event.key.lower_ascii() == "i" and not (event.ctrl or event.meta) {
-          event.prevent_default()
-        }
-      }
+      on.change={commands.open_week(value)}
     >
       for number in 1..=bookmark.last_week {
         <option value="{number}">"Invented week {number}"</option>
@@ -41,10 +31,7 @@ view Controls() {
     <button
       class="ghost"
       disabled={not dashboard.is_filtered}
-      on.click={
-        failure.clear_pin()
-        dashboard.clear_filters()
-      }
+      on.click={commands.clear_filters_and_pin()}
     >
       <Icon name={icons.funnel_x}/><span>"Clear filters"</span>
     </button>

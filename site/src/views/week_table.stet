@@ -3,8 +3,8 @@ import fields
 import worker
 import extra/data_table { Query }
 import ../bookmark { WeekNumber, last_week }
+import ../commands
 import ../dashboard
-import ../failure
 import ../planning
 import ../plans/weeks { Question, Totals }
 import ../rules/period { whole_week }
@@ -30,8 +30,7 @@ fn row_of(week: Int, totals: Totals?) -> Row {
 fn figure(minutes: Int?) -> Text { minutes?.with_commas() else "…" }
 
 fn open_whole(week: WeekNumber) {
-  if week != dashboard.week_number { failure.clear_pin() }
-  dashboard.show_week(week)
+  commands.open_week(week)
   dashboard.show_span(whole_week)
   Window.scroll_to("charts")
 }
