@@ -3,8 +3,8 @@ import widgets/shortcuts { Command }
 import ./bookmark { WeekNumber }
 import ./charts/brush
 import ./dashboard
-import ./dragging
 import ./failure
+import ./pointer
 import ./rules/period { whole_week }
 
 pub table Action | label: Str                      | keys: Str {
@@ -31,7 +31,7 @@ pub fn close_help() { @shows_help = false }
 
 // Every key that's pressed outside a dialog comes here.
 pub fn press(event: KeyEvent) {
-  if event.key == "Escape" and not event.shift { dragging.cancel() }
+  if event.key == "Escape" and not event.shift { pointer.cancel_drag() }
 
   // A menu counts as a text field, since a letter picks an option there. It keeps the focus after
   // it closes, so the shortcuts come first. While it's open, the browser keeps the keys for it.
@@ -46,7 +46,7 @@ pub fn press(event: KeyEvent) {
 
 pub fn run(chosen: Action) {
   // Abandoning a drag puts the brush back, and moving the moment mustn't change the span.
-  if chosen is not :fail_sooner | :fail_later | :replay | :unpin { dragging.cancel() }
+  if chosen is not :fail_sooner | :fail_later | :replay | :unpin { pointer.cancel_drag() }
   span = copy dashboard.span
   match chosen {
     :earlier => dashboard.show_span(brush.shifted(span, -span.length()))

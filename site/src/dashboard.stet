@@ -37,6 +37,11 @@ pub live worst = worst_of(@included_scores)
 pub live misses_at_any_hour =
   report.find_misses(@tracks, Filter { ..@filter, period: Period { span: @span } })
 
+// The chosen service opens, to show a lane for each of its systems that's in view.
+pub fn has_lane_for(service: Service, system: System) -> Bool {
+  @service == service and not @hidden.has(system)
+}
+
 pub fn show_week(number: WeekNumber) { @week_number = number }
 
 pub fn show_span(chosen: Span) { @span = chosen }

@@ -3,6 +3,8 @@ import test_tabs { BrowserTab, css }
 
 pub fn text(tab: BrowserTab, selector: Str) -> Text { tab.texts(css(selector)).join(" | ") }
 
+pub fn moment(tab: BrowserTab) -> Text { text(tab, "#moment strong") }
+
 // The minutes over target. With a plan, its minutes and those that it wins come next.
 pub fn summary_totals(tab: BrowserTab) -> List<Text> {
   tab.texts(css("#summary > :first-child .value, #summary .planned .value"))

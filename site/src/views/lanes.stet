@@ -68,6 +68,7 @@ view ServiceLane(track: Track) {
       </small>
     </button>
     <Plot
+      chart={:service_lane(@service)}
       label="Potential loss for {@service.label}"
       shape={dashboard.shapes[Int(@service)]}
       target={@service.target}

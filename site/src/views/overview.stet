@@ -3,8 +3,8 @@ import icons { Icon }
 import ../charts/axis
 import ../charts/brush { Grip }
 import ../dashboard
-import ../dragging
 import ../invented/incidents
+import ../pointer
 import ../rules/network { Service }
 import ../rules/period { whole_week }
 import ./plot { Axis, Band, Excesses, Outline, TargetLine }
@@ -52,13 +52,13 @@ view WeekChart() {
   <div
     id="week-chart"
     style.cursor={@cursor}
-    on.pointerdown={dragging.press(:week, event)}
+    on.pointerdown={pointer.press(:week, event)}
     on.pointermove={
-      dragging.move(event)
-      @cursor = cursor_for(dragging.grip_under(:week, event))
+      pointer.move(:week, event)
+      @cursor = cursor_for(pointer.grip_under(:week, event))
     }
-    on.pointerup={dragging.release(event)}
-    on.pointercancel={dragging.cancel()}
+    on.pointerup={pointer.release(event)}
+    on.pointercancel={pointer.cancel_drag()}
   >
     <svg
       role="img"

@@ -2,14 +2,15 @@
 import ../charts/axis
 import ../charts/sawtooth { Sawtooth }
 import ../dashboard
-import ../dragging
 import ../failure
+import ../pointer { Chart }
 import ../rules/clock
 import ../rules/period { Span }
 
 // `peak` is the largest loss that has to fit, and `loss` is the one at the moment of failure.
 // `planned` is the outline with a plan, which is never higher.
 pub view Plot(
+  chart: Chart,
   label: Str,
   shape: Sawtooth,
   target: Int,
@@ -17,37 +18,16 @@ pub view Plot(
   loss: Int,
   planned: Text? = none,
 ) {
-  var has_pointer = false
   live span = dashboard.span
   live top = max(F64(peak) * 1.08, F64(target) * 1.4)
 
-  // A chart that's removed never hears the pointer leave it, or its drag end.
-  task let_go_when_removed {
-    on_exit(() => if @has_pointer {
-      failure.end_hover()
-      dragging.cancel()
-    })
-
-    await sleep(forever)
-  }
-
   <div
     class="plot"
-    on.pointerdown={
-      @has_pointer = true
-      dragging.press(:lane, event)
-    }
-    on.pointermove={
-      @has_pointer = true
-      dragging.move(event)
-      if not event.touch { failure.hover(dragging.minute_under(:lane, event)) }
-    }
-    on.pointerleave={
-      @has_pointer = false
-      failure.end_hover()
-    }
-    on.pointerup={dragging.release(event)}
-    on.pointercancel={dragging.cancel()}
+    on.pointerdown={pointer.press(chart, event)}
+    on.pointermove={pointer.move(chart, event)}
+    on.pointerleave={pointer.leave(chart)}
+    on.pointerup={pointer.release(event)}
+    on.pointercancel={pointer.cancel_drag()}
   >
     <svg
       role="img"
@@ -71,7 +51,7 @@ pub view Plot(
     <div class="cursor" style.left="{axis.percent(@span, failure.minute)}%">
       <span style.bottom="{F64(loss) * 100.0 / @top}%"></span>
     </div>
-    if dragging.marquee is some(marquee) {
+    if pointer.marquee is some(marquee) {
       <Band class="marquee" span={@span} from={marquee.from} to={marquee.to}/>
     }
   </div>

@@ -15,7 +15,7 @@ pub view Systems(track: Track) {
     @systems.filter(system => dashboard.hidden.has(system)).map(system => system.label)
 
   <div class="systems">
-    for system in @systems if not dashboard.hidden.has(system) {
+    for system in @systems if dashboard.has_lane_for(track.service, system) {
       <SystemLane system={system} track={track}/>
     }
     if not @out_of_view.is_empty() {
@@ -46,6 +46,7 @@ view SystemLane(system: System, track: Track) {
     <div class="chart">
       <Crossings log={@log}/>
       <Plot
+        chart={:system_lane(track.service, system)}
         label="Age of the newest copy of {system.label}"
         shape={@shape}
         target={@target}
