@@ -29,6 +29,7 @@ pub live filter = Filter {
 }
 
 pub live is_filtered = @filter != Filter {}
+pub live counts_nothing = @filter.period.is_empty()
 pub live figures = report.report(@tracks, @filter)
 pub live included_scores = @figures.scores.filter(score => @filter.includes(score.service))
 pub live worst = worst_of(@included_scores)

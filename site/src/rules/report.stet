@@ -19,8 +19,6 @@ pub fn Filter.includes(self, service: Service) -> Bool {
 // system's minutes leave the ranking for `out_of_view`, and nothing else changes.
 pub data Report { scores: List<Score>, misses: List<Miss>, ranking: List<Blame>, out_of_view: Int }
 
-pub fn Report.counts_nothing(self) -> Bool { @scores.all(it => it.counted == 0) }
-
 // A system's minutes in the ranking, which are 0 if it isn't there.
 pub fn Report.minutes_of(self, system: System) -> Int {
   @ranking.first_where(it => it.system == system)?.minutes else 0

@@ -3,6 +3,7 @@ import ../dashboard
 import ../rules/breakdown { Bar }
 import ../rules/clock { Hour }
 import ../rules/network { Link }
+import ./wording
 
 pub view Links() {
   live bars =
@@ -34,13 +35,7 @@ view LinkRow(link: Link, bar: Bar, most: Int) {
       {link.label}
     </label>
     <span class="segments"><Segments bar={bar} most={most}/></span>
-    <span class="minutes">
-      if dashboard.figures.counts_nothing() {
-        "not counted"
-      } else {
-        "{bar.total().with_commas()} min"
-      }
-    </span>
+    <span class="minutes">{wording.minutes(bar.total())}</span>
   </div>
 }
 

@@ -11,6 +11,7 @@ import ../rules/scores { Score }
 import ./plot { Axis, Plot }
 import ./scrubber { Scrubber }
 import ./systems { Systems }
+import ./wording
 
 pub view Lanes() {
   <section class="panel" aria-label="Services">
@@ -64,7 +65,7 @@ view ServiceLane(track: Track) {
       <Verdict score={@score}/>
       <small>
         "Target {clock.duration(@service.target)}"
-        if @score.worst is some(worst) { " · peak {clock.duration(worst.loss)}" }
+        <Peak score={@score}/>
       </small>
     </button>
     <Plot
@@ -96,14 +97,12 @@ view WithPlan(track: Track, score: Score) {
 
   <p class="planned score">
     "With plan "
-    if score.worst is some(worst) {
-      <PlannedFigure is_missed={score.missed > 0}>
-        if score.missed == 0 { "met" } else { "{score.missed.with_commas()} min" }
-      </PlannedFigure>
-      " · peak {clock.duration(worst.loss)}"
+    if dashboard.counts_nothing {
+      {wording.verdict(score)}
     } else {
-      "not counted"
+      <PlannedFigure is_missed={score.missed > 0}>{wording.verdict(score)}</PlannedFigure>
     }
+    <Peak score={score}/>
   </p>
   <p class="planned loss">
     "With plan "
@@ -124,13 +123,13 @@ view PlannedFigure(is_missed: Bool, children: view()) {
 }
 
 view Verdict(score: Score) {
-  if score.counted == 0 {
-    <span class="missed badge">"not counted"</span>
-  } else if score.missed == 0 {
-    <span class="missed badge success">"met"</span>
-  } else {
-    <span class="missed badge danger">"{score.missed.with_commas()} min"</span>
-  }
+  <span class="missed badge" class.success={wording.is_met(score)} class.danger={score.missed > 0}>
+    {wording.verdict(score)}
+  </span>
+}
+
+view Peak(score: Score) {
+  if score.worst is some(worst) { " · peak {clock.duration(worst.loss)}" }
 }
 
 view IncidentNotes() {

@@ -71,3 +71,10 @@ test "a plan's longest figures run into neither each other nor the chart" {
     expect not tab.overflows_horizontally(css("#lane-pharmacy"))
   }
 }
+
+test "a lane's verdict is red if it missed, green if it met its target, and plain if not counted" {
+  tab = open_tab("/")
+  expect text(tab, ".missed.success") == "met" and tab.count(css(".missed.danger")) == 6
+  tab.visit("/?from=5760&to=5880&hours=9")
+  expect tab.texts(css(".missed:not(.success, .danger)")) == List.filled(7, "not counted")
+}

@@ -7,6 +7,7 @@ import ../planning
 import ../plans/plan { Repair }
 import ../plans/trial { Part, Trial }
 import ../rules/network { System }
+import ./wording
 
 data Row { repair: Repair, system: Text, link: Text, worth: Int, link_time: Int }
 Row is fields.Fields
@@ -28,10 +29,6 @@ fn row_of(part: Part, tried: Trial) -> Row {
     worth: part.worth(tried.tracks, dashboard.filter),
     link_time: part.link_time(dashboard.filter.period),
   }
-}
-
-fn counted(minutes: Int) -> Text {
-  if dashboard.figures.counts_nothing() { "not counted" } else { "{minutes.with_commas()} min" }
 }
 
 pub view PlanPanel() {
@@ -74,8 +71,8 @@ view Repairs(tried: Trial) {
     view cell(row, field) {
       match field {
         "repair.interval" => "{row.repair.interval} min"
-        "worth" => "{counted(row.worth)}"
-        "link_time" => "{counted(row.link_time)}"
+        "worth" => "{wording.minutes(row.worth)}"
+        "link_time" => "{wording.minutes(row.link_time)}"
         "actions" => <RemoveButton repair={row.repair}/>
         else => "{@table.cell_text(row, field)}"
       }

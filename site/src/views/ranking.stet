@@ -10,6 +10,7 @@ import ../planning
 import ../ranking/standings { Minutes, Standing }
 import ../files/ranking_file
 import ../rules/network { System }
+import ./wording
 
 data Row { system: System, name: Text, minutes: Int, alone: Int, with_plan: Int? }
 Row is fields.Fields
@@ -38,9 +39,7 @@ pub view Ranking() {
   live rows = @ranked.rows.map(row_of)
   live table = data_table.table(@rows, row => row.name, @columns, default_sort: "-minutes")
   live most = @rows.first()?.minutes else 1
-  live why_empty = if dashboard.figures.counts_nothing() {
-    "None of the chosen hours is in this span."
-  } else if dashboard.figures.misses.is_empty() {
+  live why_empty = if dashboard.figures.misses.is_empty() {
     "No target was missed in this selection."
   } else {
     "Every system that's responsible is out of view."
@@ -49,7 +48,7 @@ pub view Ranking() {
   <section class="panel" id="ranking" aria-label="Systems responsible">
     <header>
       <h2>"Systems responsible"</h2>
-      <button class="small" disabled={dashboard.figures.counts_nothing()} on.click={download()}>
+      <button class="small" disabled={dashboard.counts_nothing} on.click={download()}>
         <Icon name={icons.download}/>"Download ranking"
       </button>
       if dashboard.service is some(service) {
@@ -65,7 +64,7 @@ pub view Ranking() {
     <data_table.Table
       table={@table}
       label="Ranking of systems"
-      empty={@why_empty}
+      empty={wording.why_empty(@why_empty)}
       cards={false}
       class="ranks compact"
     >

@@ -9,6 +9,7 @@ import ../rules/clock
 import ../rules/stretches { Stretch }
 import ../rules/network { Link }
 import ./paging { paging }
+import ./wording
 
 data Row {
   service: Text,
@@ -62,11 +63,7 @@ pub view StretchTable() {
     default_sort: "-minutes",
     on.query: @pages.set(value),
   )
-  live why_empty = if dashboard.figures.counts_nothing() {
-    "None of the chosen hours is in this span."
-  } else {
-    "There are none in this selection."
-  }
+  live why_empty = wording.why_empty("There are none in this selection.")
 
   <data_table.Table table={@table} label="Missed targets" empty={@why_empty} class="listing">
     view cell(row, field) {

@@ -3,6 +3,7 @@ import ../dashboard
 import ../planning
 import ../rules/blame
 import ../rules/clock
+import ./wording
 
 pub view Summary() {
   live total = dashboard.figures.misses.size
@@ -10,17 +11,12 @@ pub view Summary() {
   live counted = dashboard.included_scores.sum(score => score.counted)
 
   <dl class="panel" id="summary">
-    <Figure
-      name="Minutes over target"
-      value={if @counted == 0 { "Not counted" } else { @total.with_commas() }}
-    >
+    <Figure name="Minutes over target" value={wording.headline(@total.with_commas())}>
       "of {@counted.with_commas()} service minutes"
     </Figure>
     <Figure
       name="Services that missed"
-      value={
-        if @counted == 0 { "Not counted" } else { "{@missing} of {dashboard.included_scores.size}" }
-      }
+      value={wording.headline("{@missing} of {dashboard.included_scores.size}")}
     >
       if dashboard.included_scores.max_by(score => score.missed) is some(most) and most.missed > 0 {
         "Most minutes: {most.service.label}"
@@ -34,20 +30,15 @@ pub view Summary() {
 
 view WithPlan(missed: Int) {
   live won = dashboard.figures.misses.size - missed
-  live is_counted = not dashboard.figures.counts_nothing()
 
   <Figure
     class="planned"
     name="Over target with plan"
-    value={if @is_counted { missed.with_commas() } else { "Not counted" }}
+    value={wording.headline(missed.with_commas())}
   >
     "minutes, if repaired"
   </Figure>
-  <Figure
-    class="planned"
-    name="Won with plan"
-    value={if @is_counted { @won.with_commas() } else { "Not counted" }}
-  >
+  <Figure class="planned" name="Won with plan" value={wording.headline(@won.with_commas())}>
     "minutes, if repaired"
   </Figure>
 }
@@ -56,10 +47,10 @@ view Worst() {
   live loss = dashboard.worst.map(worst => clock.duration(worst.reading.loss))
 
   <Figure name="Worst loss for its target" value={@loss else "None"}>
-    if dashboard.worst is some(worst) {
-      "{worst.service.label}, {clock.day_and_time(worst.reading.minute)}"
-    } else {
+    if dashboard.counts_nothing {
       "No minute is counted"
+    } else if dashboard.worst is some(worst) {
+      "{worst.service.label}, {clock.day_and_time(worst.reading.minute)}"
     }
   </Figure>
 }
