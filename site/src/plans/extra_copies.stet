@@ -6,6 +6,9 @@ import ../rules/clock
 import ../rules/transfers { Transfer, log_start }
 import ./plan { Repair }
 
+// The claims in this file say 1440, and not log_start, so that one slip can't move both the first
+// turn and what it's checked against. That turn is last Sunday at 00:00, or minute -1440.
+
 // The repair has a turn at `minute`, and no incident is stopping its system from taking copies.
 spec fn can_copy(repair: Repair, incidents: [Incident], minute: Int) -> Bool {
   (minute + 1440) % repair.interval == 0 and not any it in incidents {

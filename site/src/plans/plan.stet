@@ -22,6 +22,8 @@ pub fn read_interval(digits: Str) -> Interval {
   Interval.of(digits.parse_digits(10) else fail Refusal.bad_interval) else fail Refusal.bad_interval
 }
 
+// The claims here and in `add` say 8, and not most_repairs, so that one slip can't change both the
+// code and what it's checked against.
 pub type Plan { pub readonly repairs: List<Repair> }
   claim @repairs.size <= 8
   claim every later, repair in @repairs {

@@ -8,6 +8,7 @@ const day_names: List<Text> = ["Mon", "Tue", "Wed", "Thu", "Fri", "Sat", "Sun"]
 
 pub type Hour = Int where 0 <= it < 24
 
+// The claim says 60 and 1440, so that it checks `hour` and `day` too.
 pub fn hour_of(minute: Int) -> Hour {
   claim if minute >= 0 { result * 60 <= minute % 1440 < result * 60 + 60 }
 

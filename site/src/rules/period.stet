@@ -1,4 +1,7 @@
 // Which minutes are being counted.
+//
+// The claims spell out a day as 1440 minutes and an hour as 60, and don't use clock.stet for those,
+// so that one slip there can't change both the code and what it's checked against.
 import ./clock { Hour }
 
 pub const shortest_span = 30

@@ -72,26 +72,23 @@ spec fn is_selected(miss: Miss, tracks: [Track], filter: Filter) -> Bool {
 
 pub fn report(tracks: [Track], filter: Filter) -> Report {
   claim result.scores == tracks.map(track => score(track, filter.period))
+
+  // Each missed minute is reported once, and no other minute is.
   claim every miss: Miss { result.misses.has(miss) == is_selected(miss, tracks, filter) }
   claim if has_each_service(tracks) { is_in_order(result.misses) }
-  claim result.misses.size
-    == result.scores.sum(it => if filter.includes(it.service) { it.missed } else { 0 })
   claim result.misses.size == total_missed(tracks, filter)
-  claim result.ranking.sum(it => it.minutes) + result.out_of_view == result.misses.size
-  claim every it in result.ranking {
-    it.minutes == tracks.sum(track => minutes_due_to(it.system, track, filter))
-  }
 
+  // The ranking has just the responsible systems that are in view, with the most minutes first.
   claim is_ranked(result, filter.hidden)
-  claim every it in result.ranking { it.minutes > 0 and not filter.hidden.has(it.system) }
-  claim every miss in result.misses {
-    result.ranking.any(it => it.system == miss.system) != filter.hidden.has(miss.system)
+  claim every it in result.ranking {
+    it.minutes > 0 and it.minutes == tracks.sum(track => minutes_due_to(it.system, track, filter))
   }
 
   claim every i in 1..result.ranking.size {
     result.ranking[i - 1].minutes >= result.ranking[i].minutes
   }
 
+  // "Alone" counts the minutes in which no other system was late.
   claim every system: System {
     result.alone(system) == tracks.sum(track => minutes_due_only_to(system, track, filter))
   }
@@ -105,16 +102,13 @@ pub fn report(tracks: [Track], filter: Filter) -> Report {
   }
 }
 
+// The chart of hours and a plan's totals call this by itself, so it has the rule about misses too.
 pub fn find_misses(tracks: [Track], filter: Filter) -> List<Miss> {
   claim every miss: Miss { result.has(miss) == is_selected(miss, tracks, filter) }
   claim if has_each_service(tracks) { is_in_order(result) }
   claim result.size == total_missed(tracks, filter)
-  claim result.size == tracks.sum(track => if filter.includes(track.service) {
-    score(track, filter.period).missed
-  } else {
-    0
-  })
 
+  // The rest are steps, for the proofs about the ranking and its file.
   claim every system: System {
     result.count(miss => miss.system == system)
       == tracks.sum(track => minutes_due_to(system, track, filter))
@@ -155,12 +149,18 @@ pub fn find_misses(tracks: [Track], filter: Filter) -> List<Miss> {
   misses
 }
 
+// The lanes and the ranking each account for all of the summary's minutes.
+pub proof fn the_parts_add_up_to_the_total(tracks: [Track], filter: Filter) {
+  spec found = report(tracks, filter)
+  claim found.scores.sum(it => if filter.includes(it.service) { it.missed } else { 0 })
+    == found.misses.size
+  claim found.ranking.sum(it => it.minutes) + found.out_of_view == found.misses.size
+}
+
 pub proof fn hiding_makes_nothing_safer(tracks: [Track], filter: Filter, hidden: List<System>) {
   spec before = report(tracks, filter)
   spec after = report(tracks, Filter { ..filter, hidden })
   claim after.scores == before.scores
   claim after.misses == before.misses
-
-  // The chart of hours calls this by itself.
   claim find_misses(tracks, Filter { ..filter, hidden }) == find_misses(tracks, filter)
 }
