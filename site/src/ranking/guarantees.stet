@@ -157,7 +157,6 @@ pub proof fn a_rows_cells_add_up_to_its_minutes(
   claim every it in rows { it.by_service.sum() == it.figures.minutes.happened }
 
   each_responsible_system_has_its_true_row(happened, planned, hidden)
-  the_file_has_the_rankings_figures(happened, planned, hidden)
   prove every it in rows {
     it.by_service.sum() == minutes_due_to(it.figures.system, happened.misses)
   } by {
@@ -179,13 +178,7 @@ pub proof fn the_total_adds_up_the_minutes(happened: Report, planned: Report?, h
 
   each_responsible_system_has_its_true_row(happened, planned, hidden)
   each_miss_has_one_line(shown.rows, happened.misses, hidden)
-  prove shown.rows.sum(it => it.minutes.happened)
-    == shown.rows.sum(it => minutes_due_to(it.system, happened.misses))
-  if planned is some(found) {
-    each_miss_has_one_line(shown.rows, found.misses, hidden)
-    prove shown.rows.sum(it => it.minutes.with_plan else 0)
-      == shown.rows.sum(it => minutes_due_to(it.system, found.misses))
-  }
+  if planned is some(found) { each_miss_has_one_line(shown.rows, found.misses, hidden) }
 }
 
 pub proof fn the_total_adds_up_a_services_column(
