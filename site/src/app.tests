@@ -5,6 +5,7 @@ import ./testing/figure_checks { expect_figures }
 import ./testing/log_checks { expect_log }
 import ./testing/oracle { Selection }
 import ./testing/plan_checks { expect_plan }
+import ./testing/reading { summary_totals, text }
 
 with test_tabs
 
@@ -12,6 +13,34 @@ test "the page has a lane for each service" {
   tab = open_tab("/")
   expect tab.texts(css(".service .name strong"))
     == ["Intensive care", "Emergency", "Surgery", "Pharmacy", "Laboratory", "Imaging", "Billing"]
+}
+
+test "README.md's example runs as it's shown" {
+  tab = open_tab("/")
+  tab.click("Storm")
+  expect text(tab, "#span") == "Fri 11:00 to 18:00" and summary_totals(tab) == ["959"]
+  expect tab.texts(css("#ranking tbody tr"))[0] == "Bedside monitors 244 244"
+
+  tab.click("Repair Bedside monitors")
+  tab.type("Over the link", "Metro fiber")
+  tab.click("Add to the plan")
+  expect summary_totals(tab) == ["959", "715", "244"]
+  expect tab.address() == "/?week=4&from=6420&to=6840&plan=monitors-fiber-12"
+
+  tab.click("Download ranking")
+  expect tab.downloads()[0].name == "ranking-week-4.csv"
+  expect tab.downloads()[0].text().lines() == [
+    "Week 4,Fri 11:00 to 18:00,All hours",
+    "System,Intensive care,Emergency,Surgery,Pharmacy,Laboratory,Imaging,Billing,Minutes,Alone,With plan",
+    "Bedside monitors,244,0,0,0,0,0,0,244,244,0",
+    "Surgery schedule,0,0,236,0,0,0,0,236,236,236",
+    "Triage board,0,233,0,0,0,0,0,233,233,233",
+    "Lab results,0,0,0,0,214,0,0,214,214,214",
+    "Image archive,0,0,0,0,0,24,0,24,24,24",
+    "Pathology slides,0,0,0,0,7,0,0,7,7,7",
+    "Medication orders,1,0,0,0,0,0,0,1,1,1",
+    "Total,245,233,236,0,221,24,0,959,,715",
+  ]
 }
 
 test "the page fits a phone, a tablet and a laptop" {

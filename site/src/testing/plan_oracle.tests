@@ -1,4 +1,4 @@
-// Slow, plain answers about a plan. They come from the owner's words, and share no code with the
+// Slow, plain answers about a plan. They come from README.md's rules, and share no code with the
 // page's.
 import ../invented/incidents { Incident, Story }
 import ../invented/replication
