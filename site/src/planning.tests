@@ -1,4 +1,5 @@
-// Plans whose figures are known. A pair of figures gives what happened, and then the figure with the plan.
+// Plans whose figures are known. A pair of figures gives what happened, and then the figure with
+// the plan.
 import test_tabs { BrowserTab, css, open_tab }
 import ./testing/gestures { add_repair, friday_address }
 import ./testing/reading { summary_totals, text }
